@@ -1,0 +1,46 @@
+// Money and percentages, and how people write them.
+
+pub type Money = Decimal(2)  // Naira, so that one unit is a kobo.
+
+// The bound on what staff can enter keeps a sum times a percentage within 64 bits.
+pub const max_naira = 1_000_000_000
+pub type Price = Money where 0 <= it <= 1_000_000_000
+pub type Amount = Int where 1 <= it <= max_naira  // A withdrawal, in whole naira.
+
+pub type FourPlaces = Decimal(4)
+pub type Percent = FourPlaces where 0 <= it <= 100
+
+pub fn show(money: Money) -> Text {
+  sign = if money < 0 { "-" } else { "" }
+  "{sign}₦{money.abs().text().with_commas()}"
+}
+
+pub fn show_amount(naira: Int) -> Text { "₦{naira.with_commas()}" }
+
+// Commas have to be between thousands, so that a slip such as 1,50 isn't read as 150.
+fn without_commas(text: Str) -> Text? {
+  (whole, fraction) = text.cut('.')
+  digits = whole.replace(",", "")
+  if not is_digits(digits) or (whole != digits and whole != digits.with_commas()) { return none }
+  places = fraction else return digits
+  if is_digits(places) { "{digits}.{places}" } else { none }
+}
+
+fn is_digits(text: Str) -> Bool {
+  not text.is_empty() and text.bytes.all(byte => byte.is_digit())
+}
+
+// Reads 1500, 1,500.50 or ₦1,500. A fraction of a kobo is refused, and not rounded.
+pub fn read_price(text: Str) -> Price? {
+  Price.of(try Money.read(try without_commas(text.trim_prefix("₦"))))
+}
+
+pub fn read_amount(text: Str) -> Amount? {
+  kobo = (try read_price(text)).units
+  if kobo % 100 == 0 { Amount.of(kobo / 100) } else { none }
+}
+
+// Reads 7.5%.
+pub fn read_percent(text: Str) -> Percent? {
+  Percent.of(try FourPlaces.read(try without_commas(try text.strip_suffix("%"))))
+}

@@ -1,0 +1,24 @@
+expect show(1234.5) == "₦1,234.50"
+expect show(-0.05) == "-₦0.05"
+expect show_amount(20_000) == "₦20,000"
+
+expect read_price("₦1,500.5") == 1500.50
+expect read_amount("5,000.00") == 5000
+expect read_percent("7.5%") == 7.5
+
+test "a price that could be a slip is refused" {
+  text = each("", "1,50", "15,00,000", ",100", "1.", ".5", "1.005", "-1", "+1", "1e3", "1.2,3")
+  expect read_price(text) is none
+}
+
+test "each kind of number is refused outside its range" {
+  expect read_price("1,000,000,000") is not none
+  expect read_price(each("1,000,000,000.01", "99999999999999999999")) is none
+  expect read_amount(each("0", "10.50")) is none
+  expect read_percent(each("100.0001%", "0.00001%", "5")) is none
+}
+
+test "what is shown reads back" (price: Price, amount: Amount) {
+  expect read_price(show(price)) == price
+  expect read_amount(show_amount(amount)) == amount
+}
