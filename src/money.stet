@@ -17,6 +17,10 @@ pub fn show(money: Money) -> Text {
 
 pub fn show_amount(naira: Int) -> Text { "₦{naira.with_commas()}" }
 
+pub fn show_range(first: Int, last: Int) -> Text {
+  if first == last { show_amount(first) } else { "{show_amount(first)} to {show_amount(last)}" }
+}
+
 // Commas have to be between thousands, so that a slip such as 1,50 isn't read as 150.
 fn without_commas(text: Str) -> Text? {
   (whole, fraction) = text.cut('.')

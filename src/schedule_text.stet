@@ -1,0 +1,139 @@
+// Reads a schedule file, whose format README.md describes.
+import ./formula { Base }
+import ./formula_text { Mistake, mistake }
+import ./money { Amount, show_amount }
+import ./schedule { Charge, Kind, Party, Schedule }
+import ./tariff { Band, Tariff }
+
+// `kind` is none for the fee itself.
+data Heading { kind: Kind?, title: Text, payer: Party = :company }
+data Section { heading: Heading, line: Int, bands: List<Band> = [] }
+data Draft { minimum: Amount? = none, limit: Amount? = none, sections: List<Section> = [] }
+
+// Fails with the first mistake.
+pub fn read(text: Str) -> Schedule fails Mistake {
+  var draft = Draft {}
+  for index, line in text.lines() {
+    content = line.cut('#').0.words().list().join(" ")
+    if content.is_empty() { continue }
+    draft.add_line(content, index + 1) catch e { mistake("line {index + 1}: {e.message}") }
+  }
+
+  draft.finish()
+}
+
+fn Draft.add_line(edit self, content: Str, line: Int) {
+  (label, after) = content.cut(':')
+  value = (after else "").trim()
+  match label.words().list() {
+    ["minimum"] => set_once(edit @minimum, "minimum", value)
+    ["limit"] => set_once(edit @limit, "limit", value)
+    ["up", "to", last] => @add_band(1, read_amount(last), value, line)
+    ["from", first] => @add_band(read_amount(first), money.max_naira, value, line)
+    [first, "to", last] if first != "tax" and first != "cost" => {
+      @add_band(read_amount(first), read_amount(last), value, line)
+    }
+    else => {
+      @add_section(read_heading(label.trim()), line)
+      if not value.is_empty() { @add_band(1, money.max_naira, value, line) }
+    }
+  }
+}
+
+fn set_once(edit setting: Amount?, name: Str, value: Str) {
+  if setting is not none { mistake("the {name} is given twice") }
+  if value.is_empty() { mistake("expected an amount, as in \"{name}: 5,000\"") }
+  setting = read_amount(value)
+}
+
+fn read_amount(text: Str) -> Amount {
+  money.read_amount(text)
+    else mistake("\"{text}\" isn't a whole number of naira from 1 to 1,000,000,000")
+}
+
+fn read_heading(label: Str) -> Heading {
+  (title, paid_by) = label.cut_text(" paid by ")
+  kind: Kind? = match title.words().list() {
+    ["fee"] => none
+    ["tax", ..] => :tax
+    ["cost", ..] => :cost
+    ["commission", "agent"] => :agent_commission
+    ["commission", "supervisor"] => :supervisor_commission
+    else => mistake(
+      "\"{label}\" isn't one of: minimum, limit, fee, tax NAME, cost NAME, commission agent, "
+        + "commission supervisor, up to N, N to N, from N"
+    )
+  }
+
+  name = paid_by else return Heading { kind, title }
+  payer = Party.from_name(name) else mistake("\"{name}\" isn't company, agent or supervisor")
+  if not may_pay(kind, payer) { mistake("{title} can't be paid by the {name}") }
+  Heading { kind, title, payer }
+}
+
+table may_pay(kind: Kind?, payer: Party) -> Bool {
+  none                         | _           => false
+  some(:tax)                   | :company    => true
+  some(:tax)                   | _           => false
+  some(:agent_commission)      | :agent      => false
+  some(:supervisor_commission) | :supervisor => false
+  _                            | _           => true
+}
+
+fn Draft.add_section(edit self, heading: Heading, line: Int) {
+  if @sections.first_where(section => section.heading.title == heading.title) is some(earlier) {
+    mistake("{heading.title} is already on line {earlier.line}")
+  }
+
+  @sections.push(Section { heading, line })
+}
+
+fn Draft.add_band(edit self, first: Amount, last: Amount, text: Str, line: Int) {
+  edit section = @sections.last() else mistake("a band has to follow a heading, such as \"fee\"")
+  if first > last { mistake("the band ends before it begins") }
+  if text.is_empty() {
+    mistake("expected a colon and a charge, as in \"up to 5,000: 100\"")
+  }
+
+  bases: List<Base> = if section.heading.kind is some(kind) {
+    Base.all.filter(base => schedule.can_use(kind, base))
+  } else {
+    [:amount]
+  }
+
+  section.bands.push(Band { first, last, formula: formula_text.read(text, bases), line })
+}
+
+fn Draft.finish(self) -> Schedule {
+  limit = @limit else mistake("there's no limit: add a line such as \"limit: 100,000\"")
+  minimum = @minimum else 1
+  if minimum > limit { mistake("the minimum is above the limit") }
+
+  var fee: Tariff? = none, charges = List<Charge>()
+  for section in @sections {
+    Heading { kind, title, payer } = section.heading
+    checked = section.tariff(minimum, limit)
+    match kind {
+      none => fee = checked
+      some(known) => charges.push(Charge { kind: known, title, payer, tariff: checked })
+    }
+  }
+
+  if not charges.any(charge => charge.kind is :agent_commission) {
+    mistake("there's no \"commission agent\": if agents aren't paid, add \"commission agent: 0\"")
+  }
+
+  charges.sort_by(charge => Int(charge.kind))
+  Schedule { minimum, limit, fee: fee else mistake("there's no \"fee\""), charges }
+}
+
+fn Section.tariff(self, minimum: Amount, limit: Amount) -> Tariff {
+  title = @heading.title
+  Tariff(@bands, minimum, limit) catch flaw {
+    mistake(match flaw {
+      :overlap(amount, one, other) => "lines {min(one, other)} and {max(one, other)}: "
+        + "two bands of {title} both cover {show_amount(amount)}"
+      :gap(first, last) => "line {@line}: no band of {title} covers {money.show_range(first, last)}"
+    })
+  }
+}

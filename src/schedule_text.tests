@@ -1,0 +1,86 @@
+const sample = """
+  # Every part of the format, with the charges out of order.
+  minimum: 100
+  limit: 50,000
+
+  commission supervisor paid by agent: 10% of agent commission
+  commission agent: 50% of net fee, round down to 1
+  cost bank levy
+    up to 9,999: 0
+    from 10,000: 50  # The law sets this.
+  fee:
+    5,001 to 50,000 :  10 + 1% of amount, min 100, cap 400
+    up to 5,000: 80
+  tax VAT: 10% of fee
+  """
+
+test "a schedule is priced as it's written, whatever the order of its lines" {
+  parsed = read(each(sample, "\u{feff}" + sample.replace("\n", "\r\n").replace("  ", "\t")))
+  expect parsed.minimum == 100 and parsed.limit == 50_000
+  expect [5000, 5001, 20_000, 50_000].map(amount => parsed.price(amount).fee) == [80, 100, 210, 400]
+
+  parts = parsed.price(20_000)
+  expect [parts.tax, parts.costs, parts.agent, parts.supervisor, parts.margin]
+    == [21, 50, 62.10, 6.90, 70]
+}
+
+fn complaint(text: Str) -> Text {
+  _ = read(text) catch e { return e.message }
+  "accepted"
+}
+
+fn complaint_with(original: Str, replacement: Str) -> Text {
+  expect sample.contains(original)
+  complaint(sample.replace(original, replacement))
+}
+
+test "overlapping or missing bands are refused, in the fee or in any charge" {
+  expect complaint_with("5,001", "5,000") == "lines 11 and 12: two bands of fee both cover ₦5,000"
+  expect complaint_with("5,001", "5,002") == "line 10: no band of fee covers ₦5,001"
+  expect complaint_with("limit: 50,000", "limit: 60,000")
+    == "line 10: no band of fee covers ₦50,001 to ₦60,000"
+  expect complaint_with("up to 9,999: 0", "")
+    == "line 7: no band of cost bank levy covers ₦100 to ₦9,999"
+  expect complaint_with("fee:", "fee: 5") == "lines 10 and 12: two bands of fee both cover ₦1"
+  expect complaint_with(": 10% of fee", "") == "line 13: no band of tax VAT covers ₦100 to ₦50,000"
+}
+
+test "a percentage can't be of a figure that depends on it" {
+  expect complaint_with("1% of amount", "1% of fee")
+    == `line 11: here, 1% has to be followed by "of amount"`
+  expect complaint_with("10% of fee", "10% of fee after tax").starts_with("line 13: here, 10%")
+  expect complaint_with("9,999: 0", "9,999: 1% of net fee").starts_with("line 8: here, 1%")
+  expect complaint_with("of net fee", "of agent commission").starts_with("line 6: here, 50%")
+}
+
+test "a line that makes no sense is refused by its number" {
+  expect complaint("limit: 5\nlimit: 6") == "line 2: the limit is given twice"
+  expect complaint("limit:") == `line 1: expected an amount, as in "limit: 5,000"`
+  expect complaint("limit: 0").starts_with(`line 1: "0" isn't a whole number of naira`)
+  expect complaint("fees: 5").starts_with(`line 1: "fees" isn't one of: minimum, limit, fee`)
+  expect complaint("from 1: 5") == `line 1: a band has to follow a heading, such as "fee"`
+  expect complaint("fee\n9 to 1: 5") == "line 2: the band ends before it begins"
+  expect complaint("fee\n1 to 9").starts_with("line 2: expected a colon and a charge")
+  expect complaint("cost a: 1\ncost a paid by agent: 2") == "line 2: cost a is already on line 1"
+  expect complaint("cost a paid by bank: 1") == `line 1: "bank" isn't company, agent or supervisor`
+  expect complaint("tax paid by agent: 1") == "line 1: tax can't be paid by the agent"
+  expect complaint("fee paid by company: 1") == "line 1: fee can't be paid by the company"
+  expect complaint("commission agent paid by agent: 1")
+    == "line 1: commission agent can't be paid by the agent"
+}
+
+test "a schedule needs a limit, a fee and the agent's commission" {
+  expect complaint("").starts_with("there's no limit")
+  expect complaint("limit: 5\nminimum: 6") == "the minimum is above the limit"
+  expect complaint("limit: 5\ncommission agent: 0") == `there's no "fee"`
+  expect complaint("limit: 5\nfee: 1").starts_with(`there's no "commission agent"`)
+  expect complaint("limit: 5\nfee: 1\ncommission agent: 0\ncost to bank: 1") == "accepted"
+}
+
+test "a damaged schedule is refused, or else can be priced" (position: u16, new_byte: u8?) {
+  var input = copy sample.bytes
+  index = Int(position) % input.size
+  if new_byte is some(byte) { input[index] = byte } else { input.truncate(index) }
+  parsed = read(input.utf8_lossy()) catch _ { return }
+  expect parsed.price(parsed.minimum).fee >= 0 and parsed.price(parsed.limit).fee >= 0
+}
