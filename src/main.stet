@@ -1,6 +1,7 @@
 import cli
 import io
 import system
+import ./audit
 import ./formula_text { Mistake, mistake }
 import ./money
 import ./report
@@ -9,18 +10,33 @@ import ./schedule_text
 
 // Audits the fees on cash withdrawals.
 type Command =
+  | check(schedule: cli.File, Check)           // examine every amount up to the schedule's limit
   | explain(schedule: cli.File, amount: Text)  // show where the fee on one amount goes
 
+data Check {
+  all: Bool,  // list every range, and not just the worst few
+}
+
 Command is cli.Cli
+Check is cli.Cli
 
 data Outcome { output: Text, exit_code: u8 = 0 }
 
+const exit_warned: u8 = 1
 const exit_refused: u8 = 2
 const exit_output_lost: u8 = 3
 
 fn load(file: cli.File) -> Schedule {
   text = io.read_text(file.path()) catch e { mistake(e.unquoted().text()) }
   schedule_text.read(text) catch e { mistake("{file.text()}: {e.message}") }
+}
+
+fn check(prices: Schedule, options: Check) -> Outcome {
+  found = audit.examine(prices)
+  Outcome {
+    output: report.findings(prices, found, options.all),
+    exit_code: if found.is_empty() { 0 } else { exit_warned },
+  }
 }
 
 fn explain(prices: Schedule, text: Str) -> Outcome {
@@ -33,6 +49,7 @@ fn explain(prices: Schedule, text: Str) -> Outcome {
 
 fn run(command: Command) -> Outcome fails Mistake {
   match command {
+    :check(file, options) => check(load(file), options)
     :explain(file, amount) => explain(load(file), amount)
   }
 }

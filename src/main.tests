@@ -43,3 +43,55 @@ test "a missing file is refused" with scenarios {
     expect got == refused("other: no such file or folder")
   })
 }
+
+test "check passes a sound schedule" with scenarios {
+  stdout = """
+    Examined every whole-naira amount from ₦1 to ₦1,000.
+
+    Losses for the company: none
+
+    Losses for the agent: none
+
+    Losses for the supervisor: none
+
+    """
+  run_on("limit: 1,000\nfee: 1% of amount\ncommission agent: 0", "check prices", got => {
+    expect got == CommandResult { stdout }
+  })
+}
+
+test "overlapping or missing bands stop the audit" with scenarios {
+  (first, message) = each(
+    (50, "prices: lines 3 and 4: two bands of fee both cover ₦50"),
+    (52, "prices: line 2: no band of fee covers ₦51"),
+  )
+
+  prices = "limit: 99\nfee\nup to 50: 1\nfrom {first}: 2\ncommission agent: 0"
+  run_on(prices, "check prices", got => { expect got == refused(message) })
+}
+
+// Each ₦10 has a range of losses, and the last range is the worst.
+const seven_losses = """
+  limit: 69
+  fee: 100% of amount, round down to 10
+  cost switch: 100% of amount
+  commission agent
+    up to 60: 0
+    from 61: 1
+  """
+
+test "a long list is cut down to the worst ranges" with scenarios {
+  run_on(seven_losses, "check prices", got => {
+    expect got.exit_code == 1
+    expect got.stdout.contains("Losses for the company: 63 amounts in 7 ranges\n  ₦1 to ₦9: at ₦9 ")
+    expect got.stdout.contains("  ₦61 to ₦69: at ₦69 the company loses ₦10.00\n")
+    expect got.stdout.count("company loses") == 5
+    expect got.stdout.contains("Not shown: 2 ranges, no worse than these.")
+  })
+}
+
+test "--all lists every range" with scenarios {
+  run_on(seven_losses, "check prices --all", got => {
+    expect got.stdout.count("company loses") == 7 and not got.stdout.contains("Not shown")
+  })
+}

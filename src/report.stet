@@ -1,7 +1,11 @@
 // All that the command prints on standard output.
 import unicode
-import ./money { show, show_amount }
-import ./schedule { Breakdown, Schedule }
+import ./audit { Findings }
+import ./money { show, show_amount, show_range }
+import ./ranges { Range }
+import ./schedule { Breakdown, Party, Schedule }
+
+const ranges_in_brief = 5
 
 fn equation(parts: Breakdown) -> Text {
   "fee {show(parts.fee)} = tax {show(parts.tax)} + costs {show(parts.costs)}"
@@ -20,4 +24,39 @@ pub fn explanation(prices: Schedule, amount: Int) -> Text {
   "Withdrawing {show_amount(amount)}\n"
     + unicode.format_table(rows, [:left, :right])
     + "  {equation(parts)}\n"
+}
+
+// Unless `shows_all` is set, each kind of warning is cut down to its worst few ranges.
+pub fn findings(prices: Schedule, found: Findings, shows_all: Bool) -> Text {
+  var text = "Examined every whole-naira amount from {show_range(prices.minimum, prices.limit)}.\n"
+  for party in Party.all {
+    text += section("Losses for the {party.name}", found.losses(party), shows_all, range => {
+      "at {show_amount(range.worst)} the {party.name} loses {show(range.harm)}\n"
+        + "    {equation(prices.price(range.worst))}"
+    })
+  }
+
+  text
+}
+
+fn section(title: Str, found: [Range], shows_all: Bool, example: fn(Range) -> Text) -> Text {
+  if found.is_empty() { return "\n{title}: none\n" }
+
+  amounts = found.sum(range => range.last - range.first + 1)
+  var text = "\n{title}: {amounts.with_noun("amount")} in {found.size.with_noun("range")}\n"
+  shown = if shows_all { copy found } else { worst_few(found) }
+  for range in shown {
+    text += "  {show_range(range.first, range.last)}: {example(range)}\n"
+  }
+
+  if shown.size < found.size {
+    text += "  Not shown: {(found.size - shown.size).with_noun("range")}, no worse than these."
+      + " Add --all to list every range.\n"
+  }
+
+  text
+}
+
+fn worst_few(found: [Range]) -> List<Range> {
+  found.sorted_by(range => -range.harm).first_items(ranges_in_brief).sorted_by(range => range.first)
 }

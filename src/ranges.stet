@@ -1,0 +1,46 @@
+// Groups the amounts that have a problem into unbroken ranges.
+import ./money { Money }
+
+// `worst` is the lowest amount at which the harm is greatest, and `harm` is what it comes to there.
+pub data Range { first: Int, last: Int, worst: Int, harm: Money }
+
+pub spec fn is_reported(ranges: [Range], amount: Int) -> Bool {
+  any range in ranges { range.first <= amount <= range.last }
+}
+
+// Returns the ranges of `first..=last` in which the harm is more than `tolerance`.
+pub fn find(
+  first: Int,
+  last: Int,
+  tolerance: Money,
+  harm_at: pure fn(Int) -> Money,
+) -> List<Range> {
+  claim every amount in first..=last {
+    if harm_at(amount) > tolerance { is_reported(result, amount) }
+  }
+
+  claim every range in result {
+    first <= range.first <= range.worst <= range.last <= last and range.harm == harm_at(range.worst)
+  }
+
+  claim every range in result, amount in range.first..=range.last {
+    tolerance < harm_at(amount) <= range.harm
+  }
+
+  var found = List<Range>()
+  for amount in first..last + 1 {
+    harm = harm_at(amount)
+    if harm <= tolerance { continue }
+    if edit found.last() is some(open) and open.last == amount - 1 {
+      open.last = amount
+      if harm > open.harm {
+        open.worst = amount
+        open.harm = harm
+      }
+    } else {
+      found.push(Range { first: amount, last: amount, worst: amount, harm })
+    }
+  }
+
+  found
+}
