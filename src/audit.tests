@@ -20,3 +20,21 @@ test "each party's losses are found, at both ends of the amounts too" {
 test "breaking even isn't a loss" {
   expect examine(schedule_text.read("limit: 9\nfee: 5\ncommission agent: 5")).is_empty()
 }
+
+fn jumps_in(lines: Str, jump: Price = 1) -> List<(Int, Money)> {
+  found = examine(schedule_text.read("minimum: 10\nlimit: 100\n{lines}"), Tolerances { jump })
+  found.jumps.map(range => (range.worst, range.harm))
+}
+
+test "the fee can jump up or down, and has to pass the tolerance" {
+  lines = "commission agent: 0\nfee\nup to 10: 5\n11 to 49: 9\n50 to 99: 10\nfrom 100: 7"
+  expect jumps_in(lines) == [(11, 4), (100, 3)]
+  expect jumps_in(lines, 0.99) == [(11, 4), (50, 1), (100, 3)]
+  expect jumps_in(lines, 4) == []
+}
+
+test "what a party keeps can jump while the fee stays the same" {
+  payer = each(Party.all).name
+  lines = "fee: 9\ncommission agent: 3\ncost levy paid by {payer}\nup to 59: 0\nfrom 60: 2"
+  expect jumps_in(lines) == [(60, 2)]
+}

@@ -3,7 +3,7 @@ import io
 import system
 import ./audit
 import ./formula_text { Mistake, mistake }
-import ./money
+import ./money { Price }
 import ./report
 import ./schedule { Schedule }
 import ./schedule_text
@@ -14,11 +14,12 @@ type Command =
   | explain(schedule: cli.File, amount: Text)  // show where the fee on one amount goes
 
 data Check {
-  all: Bool,  // list every range, and not just the worst few
+  all: Bool,        // list every range, and not just the worst few
+  jump: Price = 1,  // report a change of more than this for one more naira
 }
 
 Command is cli.Cli
-Check is cli.Cli
+Check is cli.Cli { jump as "--jump NAIRA" }
 
 data Outcome { output: Text, exit_code: u8 = 0 }
 
@@ -32,9 +33,10 @@ fn load(file: cli.File) -> Schedule {
 }
 
 fn check(prices: Schedule, options: Check) -> Outcome {
-  found = audit.examine(prices)
+  tolerances = audit.Tolerances { jump: options.jump }
+  found = audit.examine(prices, tolerances)
   Outcome {
-    output: report.findings(prices, found, options.all),
+    output: report.findings(prices, found, tolerances, options.all),
     exit_code: if found.is_empty() { 0 } else { exit_warned },
   }
 }

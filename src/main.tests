@@ -54,6 +54,8 @@ test "check passes a sound schedule" with scenarios {
 
     Losses for the supervisor: none
 
+    Jumps of more than ₦1.00 for one more naira: none
+
     """
   run_on("limit: 1,000\nfee: 1% of amount\ncommission agent: 0", "check prices", got => {
     expect got == CommandResult { stdout }
@@ -93,5 +95,14 @@ test "a long list is cut down to the worst ranges" with scenarios {
 test "--all lists every range" with scenarios {
   run_on(seven_losses, "check prices --all", got => {
     expect got.stdout.count("company loses") == 7 and not got.stdout.contains("Not shown")
+  })
+}
+
+test "--jump says how large a jump is allowed" with scenarios {
+  (size, exit_code) = each(("2.49", 1), ("2.50", 0), ("-1", 2))
+  prices = "limit: 9\nfee\nup to 5: 3\nfrom 6: 5.50\ncommission agent: 1"
+  run_on(prices, "check prices --jump {size}", got => {
+    expect Int(got.exit_code) == exit_code
+    expect got.stdout.contains("₦6: from ₦5 to ₦6 the fee goes ₦3.00 → ₦5.50\n") == (exit_code == 1)
   })
 }

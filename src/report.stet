@@ -1,7 +1,7 @@
 // All that the command prints on standard output.
 import unicode
-import ./audit { Findings }
-import ./money { show, show_amount, show_range }
+import ./audit { Findings, Tolerances }
+import ./money { Money, show, show_amount, show_range }
 import ./ranges { Range }
 import ./schedule { Breakdown, Party, Schedule }
 
@@ -27,7 +27,12 @@ pub fn explanation(prices: Schedule, amount: Int) -> Text {
 }
 
 // Unless `shows_all` is set, each kind of warning is cut down to its worst few ranges.
-pub fn findings(prices: Schedule, found: Findings, shows_all: Bool) -> Text {
+pub fn findings(
+  prices: Schedule,
+  found: Findings,
+  tolerances: Tolerances,
+  shows_all: Bool,
+) -> Text {
   var text = "Examined every whole-naira amount from {show_range(prices.minimum, prices.limit)}.\n"
   for party in Party.all {
     text += section("Losses for the {party.name}", found.losses(party), shows_all, range => {
@@ -36,7 +41,22 @@ pub fn findings(prices: Schedule, found: Findings, shows_all: Bool) -> Text {
     })
   }
 
+  title = "Jumps of more than {show(tolerances.jump)} for one more naira"
+  text += section(title, found.jumps, shows_all, range => jump(prices, range.worst))
   text
+}
+
+fn jump(prices: Schedule, amount: Int) -> Text {
+  before = prices.price(amount - 1)
+  after = prices.price(amount)
+  "from {show_range(amount - 1, amount)} the fee {change(before.fee, after.fee)}\n"
+    + "    agent {change(before.agent, after.agent)}, "
+    + "supervisor {change(before.supervisor, after.supervisor)}, "
+    + "margin {change(before.margin, after.margin)}"
+}
+
+fn change(before: Money, after: Money) -> Text {
+  if before == after { "stays at {show(after)}" } else { "goes {show(before)} → {show(after)}" }
 }
 
 fn section(title: Str, found: [Range], shows_all: Bool, example: fn(Range) -> Text) -> Text {
