@@ -1,0 +1,121 @@
+// Finds the cheapest way to make each total out of two parts, given the cost of every part.
+//
+// Trying every pair takes time in the square of the limit. But suppose that a `stride` is moved
+// from one part to the other. Unless one of the parts is at a *corner*, where the cost curves
+// upward or there's no room to go lower, that move costs nothing extra in one direction or the
+// other, and can be repeated. So only pairs with a part at a corner have to be tried.
+//
+// That holds for any stride. One that matches the period of the rounding leaves few corners.
+import parallel
+import ./money { Money }
+
+fn is_corner(costs: [Money], stride: Int, at: Int) -> Bool {
+  require stride >= 1, 0 <= at < costs.size
+
+  at < stride
+    or (stride < costs.size - at and costs[at - stride] + costs[at + stride] > costs[at] * 2)
+}
+
+// For each `total` that's an index of `costs`, gives a `part` for which
+// `costs[part] + costs[total - part]` is least.
+pub fn cheapest_parts(costs: [Money], stride: Int) -> List<Int> {
+  require stride >= 1
+  claim result.size == costs.size
+  claim every total in 0..costs.size { is_cheapest(costs, total, result[total]) }
+
+  corners = find_corners(costs, stride)
+  stride_used: ProofOnly<Int> = proof_only(stride)
+  parallel.filled_by(costs.size, total => cheapest_part(costs, stride_used, corners, total))
+}
+
+pub spec fn is_cheapest(costs: [Money], total: Int, part: Int) -> Bool {
+  0 <= part <= total < costs.size and every other in 0..=total {
+    costs[part] + costs[total - part] <= costs[other] + costs[total - other]
+  }
+}
+
+spec fn lists_corners(corners: [Int], costs: [Money], stride: Int) -> Bool {
+  corners.all(at => at >= 0)
+    and (every i in 0..corners.size, j in 0..i { corners[j] < corners[i] })
+    and every at in 0..costs.size { corners.has(at) or is_concave(costs, stride, at) }
+}
+
+spec fn is_concave(costs: [Money], stride: Int, at: Int) -> Bool {
+  1 <= stride <= at
+    and (at + stride >= costs.size or costs[at - stride] + costs[at + stride] <= costs[at] * 2)
+}
+
+fn find_corners(costs: [Money], stride: Int) -> List<Int> {
+  require stride >= 1
+  claim lists_corners(result, costs, stride)
+
+  var corners = List<Int>()
+  for at in 0..costs.size {
+    if is_corner(costs, stride, at) { corners.push(at) }
+  }
+
+  corners
+}
+
+// Whether no split of `total` that has a part at a corner costs less than `least`.
+spec fn bounds_corners(least: Money, costs: [Money], stride: Int, total: Int) -> Bool {
+  0 <= total < costs.size and every part in 0..=total {
+    is_concave(costs, stride, part) or least <= costs[part] + costs[total - part]
+  }
+}
+
+// If the last move down to `part` cost nothing extra, nor does any further one, until a corner.
+proof fn slides_down(least: Money, costs: [Money], stride: Int, total: Int, part: Int) {
+  require stride >= 1,
+    0 <= part,
+    part + stride <= total,
+    bounds_corners(least, costs, stride, total)
+  require costs[part] + costs[total - part] <= costs[part + stride] + costs[total - part - stride]
+  claim least <= costs[part] + costs[total - part]
+  decreases part
+
+  if is_concave(costs, stride, part) and is_concave(costs, stride, total - part) {
+    slides_down(least, costs, stride, total, part - stride)
+  }
+}
+
+proof fn corners_are_enough(least: Money, costs: [Money], stride: Int, total: Int, part: Int) {
+  require 0 <= part <= total, bounds_corners(least, costs, stride, total)
+  claim least <= costs[part] + costs[total - part]
+
+  rest = total - part
+  if is_concave(costs, stride, part) and is_concave(costs, stride, rest) {
+    if costs[part - stride] + costs[rest + stride] <= costs[part] + costs[rest] {
+      slides_down(least, costs, stride, total, part - stride)
+    } else {
+      slides_down(least, costs, stride, total, rest - stride)
+    }
+  }
+}
+
+fn cheapest_part(costs: [Money], stride: ProofOnly<Int>, corners: [Int], total: Int) -> Int {
+  proved require 0 <= total < costs.size, lists_corners(corners, costs, stride)
+  claim is_cheapest(costs, total, result)
+
+  var best = 0, least = costs[0] + costs[total]
+  for done, part in corners {
+    invariant 0 <= best <= total and least == costs[best] + costs[total - best]
+    invariant every tried in corners[..done] {
+      tried <= total and least <= costs[tried] + costs[total - tried]
+    }
+
+    if part > total { break }
+    cost = costs[part] + costs[total - part]
+    if cost < least {
+      best = part
+      least = cost
+    }
+  }
+
+  prove bounds_corners(least, costs, stride, total)
+  prove every other in 0..=total { least <= costs[other] + costs[total - other] } by {
+    corners_are_enough(least, costs, stride, total, other)
+  }
+
+  best
+}
