@@ -2,15 +2,26 @@
 import ./money { Money, Price }
 import ./ranges { Range, is_reported }
 import ./schedule { Breakdown, Party, Schedule }
+import ./split
 
 // A warning takes more than this.
-pub data Tolerances { jump: Price = 1 }
+pub data Tolerances { jump: Price = 1, gain: Price = 0 }
+
+// Who would gain by making one withdrawal into two.
+pub type Splitter = customer | agent
+
+pub data Splits { ranges: List<Range>, minimum: Int, parts: List<Int> }
+
+// Returns one of the two withdrawals in the best split of `amount`.
+pub fn Splits.best_part(self, amount: Int) -> Int { @minimum + @parts[amount - 2 * @minimum] }
 
 pub data Findings {
   company_losses: List<Range>,
   agent_losses: List<Range>,
   supervisor_losses: List<Range>,
   jumps: List<Range>,
+  customer_splits: Splits,
+  agent_splits: Splits,
 }
 
 pub fn Findings.losses(self, party: Party) -> [Range] {
@@ -21,16 +32,33 @@ pub fn Findings.losses(self, party: Party) -> [Range] {
   }
 }
 
+pub fn Findings.splits(self, splitter: Splitter) -> read Splits {
+  match splitter {
+    :customer => @customer_splits
+    :agent => @agent_splits
+  }
+}
+
 pub fn Findings.is_empty(self) -> Bool {
-  Party.all.all(party => @losses(party).is_empty()) and @jumps.is_empty()
+  Party.all.all(party => @losses(party).is_empty())
+    and @jumps.is_empty()
+    and Splitter.all.all(splitter => @splits(splitter).ranges.is_empty())
 }
 
 pub fn examine(prices: Schedule, tolerances: Tolerances = Tolerances {}) -> Findings {
+  claim every party: Party { result.losses(party) == find_losses(prices, party) }
+  claim result.jumps == find_jumps(prices, tolerances.jump)
+  claim every splitter: Splitter {
+    result.splits(splitter) == find_splits(prices, splitter, tolerances.gain)
+  }
+
   Findings {
     company_losses: find_losses(prices, :company),
     agent_losses: find_losses(prices, :agent),
     supervisor_losses: find_losses(prices, :supervisor),
     jumps: find_jumps(prices, tolerances.jump),
+    customer_splits: find_splits(prices, :customer, tolerances.gain),
+    agent_splits: find_splits(prices, :agent, tolerances.gain),
   }
 }
 
@@ -77,4 +105,55 @@ fn largest_change(before: Breakdown, after: Breakdown) -> Money {
     max((after.fee - before.fee).abs(), (after.margin - before.margin).abs()),
     max((after.agent - before.agent).abs(), (after.supervisor - before.supervisor).abs()),
   )
+}
+
+// What the splitter gains if `amount` is withdrawn as `part` and the rest.
+spec fn gain(prices: Schedule, splitter: Splitter, amount: Int, part: Int) -> Money {
+  whole = prices.price(amount)
+  first = prices.price(part)
+  second = prices.price(amount - part)
+  match splitter {
+    :customer => whole.fee - (first.fee + second.fee)
+    :agent => first.agent + second.agent - whole.agent
+  }
+}
+
+// Each of the two withdrawals has to be at least the minimum.
+fn find_splits(prices: Schedule, splitter: Splitter, tolerance: Price) -> Splits {
+  spec minimum = prices.minimum
+  claim every amount in minimum..=prices.limit, part in minimum..=amount - minimum {
+    if gain(prices, splitter, amount, part) > tolerance { is_reported(result.ranges, amount) }
+  }
+
+  claim every range in result.ranges, amount in range.first..=range.last {
+    part = result.best_part(amount)
+    minimum <= part <= amount - minimum
+      and amount <= prices.limit
+      and tolerance < gain(prices, splitter, amount, part) <= range.harm
+  }
+
+  claim every range in result.ranges {
+    range.first <= range.worst <= range.last
+      and range.harm == gain(prices, splitter, range.worst, result.best_part(range.worst))
+  }
+
+  // Both lists count up from the minimum, so `parts` begins with the split of twice the minimum.
+  costs = List.filled_by(prices.limit - prices.minimum + 1, at => {
+    cost_to(splitter, prices.price(prices.minimum + at))
+  })
+
+  parts = split.cheapest_parts(costs, 1)
+  found = ranges.find(2 * prices.minimum, prices.limit, tolerance, amount => {
+    total = amount - 2 * prices.minimum
+    costs[amount - prices.minimum] - (costs[parts[total]] + costs[total - parts[total]])
+  })
+
+  Splits { ranges: found, minimum: prices.minimum, parts }
+}
+
+fn cost_to(splitter: Splitter, withdrawal: Breakdown) -> Money {
+  match splitter {
+    :customer => withdrawal.fee
+    :agent => -withdrawal.agent
+  }
 }

@@ -18,7 +18,8 @@ test "each party's losses are found, at both ends of the amounts too" {
 }
 
 test "breaking even isn't a loss" {
-  expect examine(schedule_text.read("limit: 9\nfee: 5\ncommission agent: 5")).is_empty()
+  prices = schedule_text.read("limit: 9\nfee: 1% of amount\ncommission agent: 100% of fee")
+  expect examine(prices).is_empty()
 }
 
 fn jumps_in(lines: Str, jump: Price = 1) -> List<(Int, Money)> {
@@ -37,4 +38,36 @@ test "what a party keeps can jump while the fee stays the same" {
   payer = each(Party.all).name
   lines = "fee: 9\ncommission agent: 3\ncost levy paid by {payer}\nup to 59: 0\nfrom 60: 2"
   expect jumps_in(lines) == [(60, 2)]
+}
+
+const two_bands = """
+  limit: 20,000
+  fee
+    up to 5,000: 100
+    from 5,001: 250
+  commission agent: 1% of amount, cap 150
+  """
+
+test "a customer gains where both parts fit in the cheaper band" {
+  splits = examine(schedule_text.read(two_bands)).customer_splits
+  expect splits.ranges == [Range { first: 5001, last: 10_000, worst: 5001, harm: 50 }]
+  expect splits.best_part(10_000) == 5000
+}
+
+test "an agent gains by getting round the cap, if that's more than the tolerance" {
+  prices = schedule_text.read(two_bands)
+  expect examine(prices).agent_splits.ranges
+    == [Range { first: 15_001, last: 20_000, worst: 20_000, harm: 50 }]
+
+  found = examine(prices, Tolerances { gain: 49.99 })
+  expect found.agent_splits.ranges
+    == [Range { first: 20_000, last: 20_000, worst: 20_000, harm: 50 }]
+  expect examine(prices, Tolerances { gain: 50 }).customer_splits.ranges == []
+}
+
+test "neither part may be below the minimum" {
+  expect examine(schedule_text.read("minimum: 5,000\n{two_bands}")).customer_splits.ranges
+    == [Range { first: 10_000, last: 10_000, worst: 10_000, harm: 50 }]
+  found = examine(schedule_text.read("minimum: {each(10_001, 20_000)}\n{two_bands}"))
+  expect found.customer_splits.ranges == [] and found.agent_splits.ranges == []
 }

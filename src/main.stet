@@ -16,10 +16,11 @@ type Command =
 data Check {
   all: Bool,        // list every range, and not just the worst few
   jump: Price = 1,  // report a change of more than this for one more naira
+  gain: Price = 0,  // report a split that gains more than this
 }
 
 Command is cli.Cli
-Check is cli.Cli { jump as "--jump NAIRA" }
+Check is cli.Cli { jump as "--jump NAIRA", gain as "--gain NAIRA" }
 
 data Outcome { output: Text, exit_code: u8 = 0 }
 
@@ -33,7 +34,7 @@ fn load(file: cli.File) -> Schedule {
 }
 
 fn check(prices: Schedule, options: Check) -> Outcome {
-  tolerances = audit.Tolerances { jump: options.jump }
+  tolerances = audit.Tolerances { jump: options.jump, gain: options.gain }
   found = audit.examine(prices, tolerances)
   Outcome {
     output: report.findings(prices, found, tolerances, options.all),

@@ -56,6 +56,10 @@ test "check passes a sound schedule" with scenarios {
 
     Jumps of more than ₦1.00 for one more naira: none
 
+    Splits that cost the customer less: none
+
+    Splits that earn the agent more: none
+
     """
   run_on("limit: 1,000\nfee: 1% of amount\ncommission agent: 0", "check prices", got => {
     expect got == CommandResult { stdout }
@@ -100,9 +104,17 @@ test "--all lists every range" with scenarios {
 
 test "--jump says how large a jump is allowed" with scenarios {
   (size, exit_code) = each(("2.49", 1), ("2.50", 0), ("-1", 2))
-  prices = "limit: 9\nfee\nup to 5: 3\nfrom 6: 5.50\ncommission agent: 1"
+  prices = "limit: 9\nfee\nup to 5: 3\nfrom 6: 5.50\ncommission agent: 0"
   run_on(prices, "check prices --jump {size}", got => {
     expect Int(got.exit_code) == exit_code
     expect got.stdout.contains("₦6: from ₦5 to ₦6 the fee goes ₦3.00 → ₦5.50\n") == (exit_code == 1)
+  })
+}
+
+test "--gain says how much a split may gain" with scenarios {
+  (gain, exit_code) = each(("1.99", 1), ("2", 0))
+  run_on("limit: 9\nfee: 5\ncommission agent: 2", "check prices --gain {gain}", got => {
+    expect Int(got.exit_code) == exit_code
+    expect got.stdout.contains("₦2 to ₦9: ₦2 as ₦1 + ₦1 earns an extra ₦2.00\n") == (exit_code == 1)
   })
 }

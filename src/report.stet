@@ -1,6 +1,7 @@
 // All that the command prints on standard output.
+import arrays
 import unicode
-import ./audit { Findings, Tolerances }
+import ./audit { Findings, Splitter, Tolerances }
 import ./money { Money, show, show_amount, show_range }
 import ./ranges { Range }
 import ./schedule { Breakdown, Party, Schedule }
@@ -43,7 +44,48 @@ pub fn findings(
 
   title = "Jumps of more than {show(tolerances.jump)} for one more naira"
   text += section(title, found.jumps, shows_all, range => jump(prices, range.worst))
+
+  beyond = if tolerances.gain > 0 { ", by over {show(tolerances.gain)}" } else { "" }
+  for splitter in Splitter.all {
+    splits = found.splits(splitter)
+    text += section("{wording(splitter).title}{beyond}", splits.ranges, shows_all, range => {
+      split(prices, splitter, range, splits.best_part(range.worst))
+    })
+  }
+
   text
+}
+
+data SplitWording { title: Text, gain: Text, figures: Text }
+
+fn wording(splitter: Splitter) -> SplitWording {
+  match splitter {
+    :customer => SplitWording {
+      title: "Splits that cost the customer less",
+      gain: "saves",
+      figures: "the fees are",
+    }
+    :agent => SplitWording {
+      title: "Splits that earn the agent more",
+      gain: "earns an extra",
+      figures: "the agent keeps",
+    }
+  }
+}
+
+fn split(prices: Schedule, splitter: Splitter, range: Range, part: Int) -> Text {
+  larger = max(part, range.worst - part)
+  smaller = range.worst - larger
+  [first, second, whole] = arrays.map([larger, smaller, range.worst], amount => match splitter {
+    :customer => prices.price(amount).fee
+    :agent => prices.price(amount).agent
+  })
+
+  words = wording(splitter)
+  "{show_amount(range.worst)} as {show_amount(larger)} + {show_amount(smaller)} "
+    + "{words.gain} {show(range.harm)}\n"
+    + "    {words.figures} {show(first)} + {show(second)} = {show(first + second)}, "
+    + "against {show(whole)} for one withdrawal"
 }
 
 fn jump(prices: Schedule, amount: Int) -> Text {
