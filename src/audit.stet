@@ -142,7 +142,7 @@ fn find_splits(prices: Schedule, splitter: Splitter, tolerance: Price) -> Splits
     cost_to(splitter, prices.price(prices.minimum + at))
   })
 
-  parts = split.cheapest_parts(costs, 1)
+  parts = split.cheapest_parts(costs, split.choose_stride(costs))
   found = ranges.find(2 * prices.minimum, prices.limit, tolerance, amount => {
     total = amount - 2 * prices.minimum
     costs[amount - prices.minimum] - (costs[parts[total]] + costs[total - parts[total]])

@@ -119,3 +119,39 @@ fn cheapest_part(costs: [Money], stride: ProofOnly<Int>, corners: [Int], total: 
 
   best
 }
+
+// Looks for a stride that has few corners. A poor choice costs time, but can't change an answer.
+pub fn choose_stride(costs: [Money]) -> Int {
+  claim result >= 1
+
+  var best = 1, fewest = estimate_corners(costs, 1, 1, costs.size), stride = 2
+
+  // Every position below the stride is a corner, so no longer one could do better.
+  while stride < fewest {
+    // A sample rules most strides out. Its spacing is odd, so as not to keep step with rounding.
+    spacing = (fewest / 128) | 1
+    goal = fewest * 3 / 4
+    if estimate_corners(costs, stride, spacing, goal) < goal {
+      count = estimate_corners(costs, stride, 1, fewest)
+      if count < fewest {
+        best = stride
+        fewest = count
+      }
+    }
+
+    stride += 1
+  }
+
+  best
+}
+
+// The count is exact if `spacing` is 1, except that it stops once it has reached `enough`.
+fn estimate_corners(costs: [Money], stride: Int, spacing: Int, enough: Int) -> Int {
+  var count = 0, at = 0
+  while at < costs.size and count < enough {
+    if is_corner(costs, stride, at) { count += spacing }
+    at += spacing
+  }
+
+  count
+}

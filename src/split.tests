@@ -15,3 +15,11 @@ test "any stride finds what trying every pair finds" (kobo: List<i8>, stride: Sm
   costs = kobo.map(units => Money.units(units))
   expect_cheapest(costs, cheapest_parts(costs, stride))
 }
+
+test "the chosen stride is at least as good as the period of the rounding" {
+  period = each(1, 2, 43, 430)
+  costs = List.filled_by(20_000, at => Money.units(at * 151 / period))
+  expect find_corners(costs, choose_stride(costs)).size <= period
+}
+
+expect choose_stride([]) == 1
