@@ -1,0 +1,28 @@
+#!/bin/sh
+# Audits two million amounts. Trying every pair of them would take far longer than the time allowed.
+set -eu
+
+cat > prices <<END
+limit: 2,000,000
+fee
+  up to 1,000,000: 1.5% of amount, round up to 0.01
+  from 1,000,001: 500 + 1.5% of amount, round up to 0.01
+tax VAT: 7.5% included in fee
+cost switch
+  up to 1,999,999: 0.5% of amount
+  from 2,000,000: 30,000
+commission agent: 40% of net fee
+END
+
+code=0
+timeout 120 "$PROGRAM" check prices > out || code=$?
+test "$code" = 1
+
+for line in \
+  'Losses for the company: 1 amount in 1 range' \
+  '  ₦2,000,000: at ₦2,000,000 the company loses ₦1,627.91' \
+  '  ₦1,000,001: from ₦1,000,000 to ₦1,000,001 the fee goes ₦15,000.00 → ₦15,500.02' \
+  'Splits that cost the customer less: 1,000,000 amounts in 1 range'
+do
+  grep -qxF -- "$line" out || { echo "expected '$line', but got: $(cat out)"; exit 1; }
+done
