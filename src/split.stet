@@ -88,6 +88,7 @@ proof fn corners_are_enough(least: Money, costs: [Money], stride: Int, total: In
     if costs[part - stride] + costs[rest + stride] <= costs[part] + costs[rest] {
       slides_down(least, costs, stride, total, part - stride)
     } else {
+      // Both parts are concave, so if moving one way costs extra, moving the other way saves.
       slides_down(least, costs, stride, total, rest - stride)
     }
   }
@@ -112,7 +113,6 @@ fn cheapest_part(costs: [Money], stride: ProofOnly<Int>, corners: [Int], total: 
     }
   }
 
-  prove bounds_corners(least, costs, stride, total)
   prove every other in 0..=total { least <= costs[other] + costs[total - other] } by {
     corners_are_enough(least, costs, stride, total, other)
   }
