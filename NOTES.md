@@ -15,3 +15,23 @@
 3. No amount up to the limit is passed over: every loss, jump and worthwhile split is found.
 4. Overlapping or missing bands stop the audit, and the message names an amount that shows why.
 5. A charge is rounded once, in the way that staff asked for, and is never above its cap.
+
+## Other rules
+- Both withdrawals in a split are whole naira and at least the minimum. Splits into three or more
+  aren't examined. Where several splits are equally good, any one of them may be shown.
+- The agent's gain from a split counts the costs that the agent pays, and doesn't depend on whether
+  the customer would agree to it.
+- A jump may be up or down, and is listed under the higher of its two amounts.
+- Breaking even isn't a loss.
+- A percentage of a figure that's below zero is zero, so nobody pays back a share of a loss.
+- Each tax that's `included in fee` is worked out as if it were the only one.
+- Bands may go below the minimum or above the limit, but may not overlap or leave a gap between them
+  there either.
+- Only a schedule's first mistake is reported. Two charges can't have the same name, and a min can't
+  be above its cap.
+- A schedule is UTF-8 text with its keywords in lower case. Its sums may have a ₦ and commas between
+  thousands, but those in `--jump` and `--gain` may not.
+- So that the arithmetic is exact in 64 bits, no figure is above ₦1,000,000,000, and a percentage is
+  at most 100% with four decimal places. The audit takes about 24 bytes for each amount, so memory
+  may run out before the limit gets that high.
+- `explain` refuses an amount that's below the minimum or above the limit.
