@@ -1,5 +1,4 @@
 // All that the command prints on standard output.
-import arrays
 import unicode
 import ./audit { Findings, Splitter, Tolerances }
 import ./money { Money, show, show_amount, show_range }
@@ -76,16 +75,22 @@ fn wording(splitter: Splitter) -> SplitWording {
 fn split(prices: Schedule, splitter: Splitter, range: Range, part: Int) -> Text {
   larger = max(part, range.worst - part)
   smaller = range.worst - larger
-  [first, second, whole] = arrays.map([larger, smaller, range.worst], amount => match splitter {
-    :customer => prices.price(amount).fee
-    :agent => prices.price(amount).agent
-  })
+  first = at_stake(splitter, prices.price(larger))
+  second = at_stake(splitter, prices.price(smaller))
+  whole = at_stake(splitter, prices.price(range.worst))
 
   words = wording(splitter)
   "{show_amount(range.worst)} as {show_amount(larger)} + {show_amount(smaller)} "
     + "{words.gain} {show(range.harm)}\n"
     + "    {words.figures} {show(first)} + {show(second)} = {show(first + second)}, "
     + "against {show(whole)} for one withdrawal"
+}
+
+fn at_stake(splitter: Splitter, withdrawal: Breakdown) -> Money {
+  match splitter {
+    :customer => withdrawal.fee
+    :agent => withdrawal.agent
+  }
 }
 
 fn jump(prices: Schedule, amount: Int) -> Text {
