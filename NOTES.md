@@ -6,7 +6,7 @@
   have to enter the fee with that tax in it.
 - SPEC.md doesn't say how an agent or a supervisor comes to lose money. Here a cost or a commission
   can be paid by either of them, and they lose when they pay out more than they get.
-- SPEC.md doesn't say how large a "sudden" jump is. Here it's a change of more than ₦1 for one more
+- SPEC.md doesn't say how large a "sudden" jump is. Here it's a change of more than ₦5 for one more
   naira withdrawn, and staff can choose another size.
 
 ## Rules that must always hold

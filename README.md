@@ -19,7 +19,7 @@ That's from [this report](examples/withdrawals.report) on [this schedule](exampl
 
     stet build
     tmp/main check examples/withdrawals.fees
-    tmp/main check examples/withdrawals.fees --all --jump 5 --gain 1
+    tmp/main check examples/withdrawals.fees --all --jump 20 --gain 1
     tmp/main explain examples/withdrawals.fees 10,000
 
 `check` is the audit, and `explain` lists every charge on one amount.
@@ -27,7 +27,7 @@ That's from [this report](examples/withdrawals.report) on [this schedule](exampl
 | Option of `check` | Meaning |
 |-|-|
 | `--all` | List every range. Without it, each section counts them all and lists the worst five. |
-| `--jump NAIRA` | Report only jumps of more than this. It's 1 unless you say. |
+| `--jump NAIRA` | Report only jumps of more than this. It's 5 unless you say. |
 | `--gain NAIRA` | Report only splits that gain more than this. It's 0, so even a kobo from rounding shows. |
 
 The exit code is 0 for no warnings, 1 for warnings, 2 if the schedule or the command was refused,

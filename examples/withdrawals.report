@@ -10,13 +10,9 @@ Losses for the agent: none
 
 Losses for the supervisor: none
 
-Jumps of more than ₦1.00 for one more naira: 4 amounts in 4 ranges
+Jumps of more than ₦5.00 for one more naira: 2 amounts in 2 ranges
   ₦10,000: from ₦9,999 to ₦10,000 the fee stays at ₦150.00
     agent goes ₦24.00 → ₦10.00, supervisor stays at ₦15.00, margin goes ₦30.53 → -₦5.47
-  ₦19,183: from ₦19,182 to ₦19,183 the fee stays at ₦288.00
-    agent goes ₦22.64 → ₦21.63, supervisor stays at ₦15.00, margin goes ₦46.00 → ₦46.99
-  ₦19,843: from ₦19,842 to ₦19,843 the fee stays at ₦298.00
-    agent goes ₦24.32 → ₦23.31, supervisor stays at ₦15.00, margin goes ₦49.00 → ₦49.99
   ₦20,001: from ₦20,000 to ₦20,001 the fee goes ₦300.00 → ₦401.00
     agent goes ₦24.00 → ₦71.00, supervisor goes ₦15.00 → ₦22.00, margin goes ₦50.07 → ₦90.02
 

@@ -4,8 +4,11 @@ import ./ranges { Range, is_reported }
 import ./schedule { Breakdown, Party, Schedule }
 import ./split
 
+// The smallest banknote. Much less, and rounding to the naira would pass for a sudden jump.
+pub const default_jump: Price = 5
+
 // A warning takes more than this.
-pub data Tolerances { jump: Price = 1, gain: Price = 0 }
+pub data Tolerances { jump: Price = default_jump, gain: Price = 0 }
 
 // Who would gain by making one withdrawal into two.
 pub type Splitter = customer | agent

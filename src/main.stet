@@ -14,9 +14,9 @@ type Command =
   | explain(schedule: cli.File, amount: Text)  // show where the fee on one amount goes
 
 data Check {
-  all: Bool,        // list every range, and not just the worst few
-  jump: Price = 1,  // report a change of more than this for one more naira
-  gain: Price = 0,  // report a split that gains more than this
+  all: Bool,                         // list every range, and not just the worst few
+  jump: Price = audit.default_jump,  // report a change of more than this for one more naira
+  gain: Price = 0,                   // report a split that gains more than this
 }
 
 Command is cli.Cli

@@ -54,7 +54,7 @@ test "check passes a sound schedule" with scenarios {
 
     Losses for the supervisor: none
 
-    Jumps of more than ₦1.00 for one more naira: none
+    Jumps of more than ₦5.00 for one more naira: none
 
     Splits that cost the customer less: none
 
