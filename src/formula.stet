@@ -48,8 +48,37 @@ fn round_ratio(numerator: Int, denominator: Int, rounding: Rounding) -> Int {
   if goes_up { whole + 1 } else { whole }
 }
 
+// What README.md says that a formula comes to. Both `base` and the result are in kobo.
+pub spec fn due(formula: Formula, base: Int) -> Int {
+  opaque
+
+  claim result >= 0
+
+  rate = formula.rate.units
+  step = formula.step.units
+  whole = Percent(100).units + if formula.base is :included_in_fee { rate } else { 0 }
+  share = if base > 0 { base * rate } else { 0 }
+
+  // The flat part plus the percentage, as an exact fraction of a step.
+  numerator = formula.flat.units * whole + share
+  denominator = whole * step
+  rounded = step * match formula.rounding {
+    :up => (numerator + denominator - 1) / denominator
+    :down => numerator / denominator
+    :nearest => (2 * numerator + denominator) / (2 * denominator)
+  }
+
+  if formula.cap is some(cap) and (rounded > cap.units or formula.minimum > cap) {
+    return cap.units
+  }
+
+  if rounded < formula.minimum.units { formula.minimum.units } else { rounded }
+}
+
 // `base` is the value of the figure that @base names.
 pub fn Formula.apply(self, base: Money) -> Money {
+  // A charge is the exact sum, rounded once as staff asked, and then held to its min and its cap.
+  claim result.units == due(self, base.units)
   claim result >= 0
   claim if @cap is some(cap) { result <= cap }
   claim result >= @minimum or result == @cap
@@ -63,4 +92,16 @@ pub fn Formula.apply(self, base: Money) -> Money {
   steps = round_ratio(exact, whole * @step.units, @rounding)
   raised = max(Money.units(steps * @step.units), @minimum)
   if @cap is some(cap) { min(raised, cap) } else { raised }
+}
+
+// Rounding and caps never make a charge fall as its base rises.
+pub proof fn larger_base_is_never_charged_less(formula: Formula, smaller: Int, larger: Int) {
+  require smaller <= larger
+  claim due(formula, smaller) <= due(formula, larger)
+}
+
+// A share that's rounded down never comes to more than there is to share.
+pub proof fn share_rounded_down_fits(formula: Formula, base: Int) {
+  require formula.flat == 0, formula.minimum == 0, formula.rounding is :down, base >= 0
+  claim due(formula, base) <= base
 }
