@@ -1,6 +1,6 @@
 // The checks that the audit makes of every amount.
 import ./money { Money, Price }
-import ./ranges { Range, is_reported }
+import ./ranges { Range, are_apart, is_reported }
 import ./schedule { Breakdown, Party, Schedule }
 import ./split
 
@@ -76,6 +76,14 @@ fn find_losses(prices: Schedule, party: Party) -> List<Range> {
       and prices.price(range.worst).kept_by(party) == -range.harm
   }
 
+  // The example is the greatest loss in its range, and the lowest amount if several tie.
+  claim every range in result, amount in range.first..=range.last {
+    loss = -prices.price(amount).kept_by(party)
+    if amount < range.worst { loss < range.harm } else { loss <= range.harm }
+  }
+
+  claim are_apart(result)
+
   ranges.find(prices.minimum, prices.limit, 0, amount => -prices.price(amount).kept_by(party))
 }
 
@@ -97,6 +105,14 @@ fn find_jumps(prices: Schedule, tolerance: Price) -> List<Range> {
   claim every range in result {
     prices.minimum < range.first <= range.worst <= range.last <= prices.limit
   }
+
+  // The example jumps by just `harm`. Nothing in its range jumps by more, or as much lower down.
+  claim every range in result { jumps_at(prices, range.worst, range.harm - 0.01) }
+  claim every range in result, amount in range.first..=range.last {
+    not jumps_at(prices, amount, if amount < range.worst { range.harm - 0.01 } else { range.harm })
+  }
+
+  claim are_apart(result)
 
   ranges.find(prices.minimum + 1, prices.limit, tolerance, amount => {
     largest_change(prices.price(amount - 1), prices.price(amount))
@@ -139,6 +155,16 @@ fn find_splits(prices: Schedule, splitter: Splitter, tolerance: Price) -> Splits
     range.first <= range.worst <= range.last
       and range.harm == gain(prices, splitter, range.worst, result.best_part(range.worst))
   }
+
+  // No split of any amount in a range gains more than its example, or as much lower down.
+  claim every range in result.ranges, amount in range.first..=range.last {
+    every part in minimum..=amount - minimum {
+      gained = gain(prices, splitter, amount, part)
+      if amount < range.worst { gained < range.harm } else { gained <= range.harm }
+    }
+  }
+
+  claim are_apart(result.ranges)
 
   // Both lists count up from the minimum, so `parts` begins with the split of twice the minimum.
   costs = List.filled_by(prices.limit - prices.minimum + 1, at => {

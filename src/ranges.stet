@@ -8,6 +8,12 @@ pub spec fn is_reported(ranges: [Range], amount: Int) -> Bool {
   any range in ranges { range.first <= amount <= range.last }
 }
 
+// Each range runs upward, and they're in order, with at least one amount between any two.
+pub spec fn are_apart(ranges: [Range]) -> Bool {
+  (every range in ranges { range.first <= range.last })
+    and every i in 0..ranges.size, j in 0..i { ranges[j].last + 1 < ranges[i].first }
+}
+
 // Returns the ranges of `first..=last` in which the harm is more than `tolerance`.
 pub fn find(
   first: Int,
@@ -25,6 +31,15 @@ pub fn find(
 
   claim every range in result, amount in range.first..=range.last {
     tolerance < harm_at(amount) <= range.harm
+  }
+
+  claim every range in result, amount in range.first..range.worst { harm_at(amount) < range.harm }
+  claim are_apart(result)
+
+  // No range could be made longer.
+  claim every range in result {
+    (range.first == first or harm_at(range.first - 1) <= tolerance)
+      and (range.last == last or harm_at(range.last + 1) <= tolerance)
   }
 
   var found = List<Range>()
