@@ -22,6 +22,8 @@
 - The agent's gain from a split counts the costs that the agent pays, and doesn't depend on whether
   the customer would agree to it.
 - A jump may be up or down, and is listed under the higher of its two amounts.
+- Where amounts tie for the worst in a range, or ranges tie for a place in the worst five, the lower
+  is shown.
 - Breaking even isn't a loss.
 - A percentage of a figure that's below zero is zero, so nobody pays back a share of a loss.
 - Each tax that's `included in fee` is worked out as if it were the only one.

@@ -59,3 +59,44 @@ pub fn find(
 
   found
 }
+
+pub fn count_amounts(ranges: [Range]) -> Int {
+  // No amount is counted twice or missed.
+  claim every first: Int, last: Int {
+    if are_apart(ranges) and ranges.all(range => first <= range.first and range.last <= last) {
+      result == range_list(first, last + 1).count(amount => is_reported(ranges, amount))
+    }
+  } by {
+    sizes_add_up(ranges, first, last + 1)
+  }
+
+  ranges.sum(range => range.last - range.first + 1)
+}
+
+proof fn sizes_add_up(ranges: [Range], start: Int, end: Int) {
+  require are_apart(ranges), ranges.all(range => start <= range.first and range.last < end)
+  claim ranges.sum(range => range.last - range.first + 1)
+    == range_list(start, end).count(amount => is_reported(ranges, amount))
+
+  if ranges.last() is some(top) {
+    lower = ranges[..ranges.size - 1]
+    sizes_add_up(lower, start, top.first)
+    prove range_list(start, top.first).count(amount => is_reported(ranges, amount))
+      == range_list(start, top.first).count(amount => is_reported(lower, amount))
+    prove range_list(top.first, top.last + 1).count(amount => is_reported(ranges, amount))
+      == top.last - top.first + 1
+    prove range_list(top.last + 1, end).count(amount => is_reported(ranges, amount)) == 0
+  }
+}
+
+// Returns the `count` ranges that do the most harm, in the order of their amounts.
+pub fn worst_few(ranges: [Range], count: Size) -> List<Range> {
+  claim result.size == min(count, ranges.size)
+  claim every range in result { result.count_of(range) <= ranges.count_of(range) }
+  claim every i in 0..result.size, j in 0..i { result[j].first <= result[i].first }
+
+  // Nothing that's left out is worse than anything that's kept.
+  claim every range in ranges, kept in result { result.has(range) or range.harm <= kept.harm }
+
+  ranges.sorted_by(range => -range.harm).first_items(count).sorted_by(range => range.first)
+}

@@ -11,3 +11,13 @@ test "neighbors are joined, and the lowest of the worst amounts is the example" 
     Range { first: 15, last: 15, worst: 15, harm: 1.01 },
   ]
 }
+
+expect count_amounts([]) == 0
+expect count_amounts(ranges_of([2, 5, 0, 3], 0)) == 3
+
+test "the worst few stay in order, and the lower of two that tie is kept" {
+  found = ranges_of([2, 0, 1, 0, 2, 0, 3], 0)
+  expect worst_few(found, 2).map(range => range.first) == [10, 16]
+  expect worst_few(found, 3).map(range => range.first) == [10, 14, 16]
+  expect worst_few(found, each(4, 5)) == found
+}

@@ -109,9 +109,9 @@ fn change(before: Money, after: Money) -> Text {
 fn section(title: Str, found: [Range], shows_all: Bool, example: fn(Range) -> Text) -> Text {
   if found.is_empty() { return "\n{title}: none\n" }
 
-  amounts = found.sum(range => range.last - range.first + 1)
+  amounts = ranges.count_amounts(found)
   var text = "\n{title}: {amounts.with_noun("amount")} in {found.size.with_noun("range")}\n"
-  shown = if shows_all { copy found } else { worst_few(found) }
+  shown = if shows_all { copy found } else { ranges.worst_few(found, ranges_in_brief) }
   for range in shown {
     text += "  {show_range(range.first, range.last)}: {example(range)}\n"
   }
@@ -122,8 +122,4 @@ fn section(title: Str, found: [Range], shows_all: Bool, example: fn(Range) -> Te
   }
 
   text
-}
-
-fn worst_few(found: [Range]) -> List<Range> {
-  found.sorted_by(range => -range.harm).first_items(ranges_in_brief).sorted_by(range => range.first)
 }
