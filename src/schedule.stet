@@ -22,9 +22,28 @@ pub table can_use(kind: Kind, base: Base) -> Bool {
 // Something that's paid out of the fee.
 pub data Charge { kind: Kind, title: Text, payer: Party = :company, tariff: Tariff }
 
-pub data Schedule { minimum: Amount, limit: Amount, fee: Tariff, charges: List<Charge> }
-  where minimum <= limit,
-    every i in 1..charges.size { Int(charges[i - 1].kind) <= Int(charges[i].kind) }
+pub type Schedule {
+  pub readonly minimum: Amount,
+  pub readonly limit: Amount,
+  pub readonly fee: Tariff,
+  pub readonly charges: List<Charge>,
+}
+  claim @minimum <= @limit
+  // The fee and each charge have a band for every amount that can be withdrawn.
+  claim @fee.covers(@minimum, @limit)
+  claim every charge in @charges { charge.tariff.covers(@minimum, @limit) }
+  // The charges are in the order in which they're worked out.
+  claim every i in 0..@charges.size, j in 0..i { Int(@charges[j].kind) <= Int(@charges[i].kind) }
+
+// The charges may be in any order.
+pub fn Schedule.new(minimum: Amount, limit: Amount, fee: Tariff, charges: [Charge]) -> Schedule {
+  proved require minimum <= limit, fee.covers(minimum, limit)
+  proved require every charge in charges { charge.tariff.covers(minimum, limit) }
+  claim result.minimum == minimum and result.limit == limit and result.fee == fee
+  claim is_permutation(result.charges, charges)
+
+  Schedule { minimum, limit, fee, charges: charges.sorted_by(charge => Int(charge.kind)) }
+}
 
 // `agent`, `supervisor` and `margin` are what each party keeps, after all that it pays for.
 pub type Breakdown {
@@ -62,6 +81,8 @@ fn Breakdown.pay(edit self, kind: Kind, payer: Party, sum: Money) {
 
 // Prices a withdrawal, and passes each charge to `on_charge` with what it comes to.
 pub fn Schedule.itemize(self, amount: Int, on_charge: fn(Charge, Money)) -> Breakdown {
+  require @minimum <= amount <= @limit
+
   // The customer is never paid to withdraw, and no tax or cost is a source of income.
   claim result.fee >= 0 and result.tax >= 0 and result.costs >= 0
 

@@ -10,7 +10,7 @@ fn charge_of(kind: Kind, formula: Formula, payer: Party = :company) -> Charge {
 }
 
 fn with_fee_of_100(charges: List<Charge>) -> Schedule {
-  Schedule { minimum: 1, limit: 100_000, fee: everywhere(Formula { flat: 100 }), charges }
+  Schedule(1, 100_000, everywhere(Formula { flat: 100 }), charges)
 }
 
 test "each percentage is taken of the figure that it names" {

@@ -123,8 +123,7 @@ fn Draft.finish(self) -> Schedule {
     mistake("there's no \"commission agent\": if agents aren't paid, add \"commission agent: 0\"")
   }
 
-  charges.sort_by(charge => Int(charge.kind))
-  Schedule { minimum, limit, fee: fee else mistake("there's no \"fee\""), charges }
+  Schedule(minimum, limit, fee else mistake("there's no \"fee\""), charges)
 }
 
 fn Section.tariff(self, minimum: Amount, limit: Amount) -> Tariff {
