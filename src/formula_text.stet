@@ -9,6 +9,11 @@ pub fn mistake(message: Str) -> never { fail Mistake { message } }
 
 // `text` has single spaces between its words. `bases` are the figures that it may refer to.
 pub fn read(text: Str, bases: [Base]) -> Formula {
+  claim if succeeds { result.base is :amount or bases.has(result.base) }
+
+  // So a charge is at least its min, whatever its cap.
+  claim if succeeds and result.cap is some(cap) { result.minimum <= cap }
+
   var formula = Formula {}, given = Set<Text>()
   (terms, rest) = text.cut_text(", ")
   for term in terms.split('+') {

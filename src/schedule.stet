@@ -19,8 +19,20 @@ pub table can_use(kind: Kind, base: Base) -> Bool {
   _                      | _                 => false
 }
 
+pub table may_pay(kind: Kind, payer: Party) -> Bool {
+  :tax                   | :company    => true
+  :tax                   | _           => false
+  :agent_commission      | :agent      => false
+  :supervisor_commission | :supervisor => false
+  _                      | _           => true
+}
+
 // Something that's paid out of the fee.
 pub data Charge { kind: Kind, title: Text, payer: Party = :company, tariff: Tariff }
+
+pub spec fn Charge.is_allowed(self) -> Bool {
+  may_pay(@kind, @payer) and every band in @tariff.bands { can_use(@kind, band.formula.base) }
+}
 
 pub type Schedule {
   pub readonly minimum: Amount,
@@ -32,13 +44,20 @@ pub type Schedule {
   // The fee and each charge have a band for every amount that can be withdrawn.
   claim @fee.covers(@minimum, @limit)
   claim every charge in @charges { charge.tariff.covers(@minimum, @limit) }
+  // No percentage is of a figure that depends on it, and each charge has a payer who may pay it.
+  claim every band in @fee.bands { band.formula.base is :amount }
+  claim every charge in @charges { charge.is_allowed() }
   // The charges are in the order in which they're worked out.
   claim every i in 0..@charges.size, j in 0..i { Int(@charges[j].kind) <= Int(@charges[i].kind) }
 
 // The charges may be in any order.
 pub fn Schedule.new(minimum: Amount, limit: Amount, fee: Tariff, charges: [Charge]) -> Schedule {
   proved require minimum <= limit, fee.covers(minimum, limit)
-  proved require every charge in charges { charge.tariff.covers(minimum, limit) }
+  proved require every band in fee.bands { band.formula.base is :amount }
+  proved require every charge in charges {
+    charge.tariff.covers(minimum, limit) and charge.is_allowed()
+  }
+
   claim result.minimum == minimum and result.limit == limit and result.fee == fee
   claim is_permutation(result.charges, charges)
 

@@ -6,9 +6,17 @@ import ./schedule { Charge, Kind, Party, Schedule }
 import ./tariff { Band, Tariff }
 
 // `kind` is none for the fee itself.
-data Heading { kind: Kind?, title: Text, payer: Party = :company }
-data Section { heading: Heading, line: Int, bands: List<Band> = [] }
+type Heading { kind: Kind?, title: Text, payer: Party = :company }
+  claim if @kind is some(kind) { schedule.may_pay(kind, @payer) }
+
+type Section { heading: Heading, line: Int, bands: List<Band> = [] }
+  claim every band in @bands { @heading.allows(band.formula.base) }
+
 data Draft { minimum: Amount? = none, limit: Amount? = none, sections: List<Section> = [] }
+
+fn Heading.allows(self, base: Base) -> Bool {
+  if @kind is some(kind) { schedule.can_use(kind, base) } else { base is :amount }
+}
 
 // Fails with the first mistake.
 pub fn read(text: Str) -> Schedule fails Mistake {
@@ -67,17 +75,11 @@ fn read_heading(label: Str) -> Heading {
 
   name = paid_by else return Heading { kind, title }
   payer = Party.from_name(name) else mistake("\"{name}\" isn't company, agent or supervisor")
-  if not may_pay(kind, payer) { mistake("{title} can't be paid by the {name}") }
-  Heading { kind, title, payer }
-}
+  if kind is some(known) and schedule.may_pay(known, payer) {
+    return Heading { kind, title, payer }
+  }
 
-table may_pay(kind: Kind?, payer: Party) -> Bool {
-  none                         | _           => false
-  some(:tax)                   | :company    => true
-  some(:tax)                   | _           => false
-  some(:agent_commission)      | :agent      => false
-  some(:supervisor_commission) | :supervisor => false
-  _                            | _           => true
+  mistake("{title} can't be paid by the {name}")
 }
 
 fn Draft.add_section(edit self, heading: Heading, line: Int) {
@@ -95,12 +97,7 @@ fn Draft.add_band(edit self, first: Amount, last: Amount, text: Str, line: Int) 
     mistake("expected a colon and a charge, as in \"up to 5,000: 100\"")
   }
 
-  bases: List<Base> = if section.heading.kind is some(kind) {
-    Base.all.filter(base => schedule.can_use(kind, base))
-  } else {
-    [:amount]
-  }
-
+  bases = Base.all.filter(base => section.heading.allows(base))
   section.bands.push(Band { first, last, formula: formula_text.read(text, bases), line })
 }
 

@@ -69,6 +69,20 @@ test "a line that makes no sense is refused by its number" {
     == "line 1: commission agent can't be paid by the agent"
 }
 
+test "only the company pays a tax, and nobody pays their own commission" {
+  (title, payers) = each(
+    ("tax VAT", "company"),
+    ("cost switch", "company agent supervisor"),
+    ("commission agent", "company supervisor"),
+    ("commission supervisor", "company agent"),
+  )
+
+  payer = each(Party.all).name
+  expect complaint("{title} paid by {payer}: 1").starts_with(
+    if payers.contains(payer) { "there's no limit" } else { "line 1: {title} can't be paid by" }
+  )
+}
+
 test "a schedule needs a limit, a fee and the agent's commission" {
   expect complaint("").starts_with("there's no limit")
   expect complaint("limit: 5\nminimum: 6") == "the minimum is above the limit"
