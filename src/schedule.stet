@@ -1,7 +1,9 @@
 // A fee schedule, and where the fee on one withdrawal goes.
-import ./formula { Base }
+import ./formula { Base, due }
 import ./money { Amount, Money }
 import ./tariff { Tariff }
+
+part proofs/schedule
 
 pub type Party = company | agent | supervisor
 
@@ -98,16 +100,95 @@ fn Breakdown.pay(edit self, kind: Kind, payer: Party, sum: Money) {
   }
 }
 
+// All that a percentage can depend on. `amount` is in naira, and the rest are in kobo.
+spec data Figures { amount: Int, fee: Int, tax: Int, company_costs: Int, agent_commission: Int }
+
+// What README.md says that the fee or a charge comes to.
+spec fn charged(tariff: Tariff, known: Figures) -> Int {
+  claim result >= 0
+
+  band = tariff.bands.first_where(band => band.first <= known.amount <= band.last) else return 0
+  due(band.formula, match band.formula.base {
+    :amount => 100 * known.amount
+    :fee | :included_in_fee => known.fee
+    :fee_after_tax => known.fee - known.tax
+    :net_fee => known.fee - known.tax - known.company_costs
+    :agent_commission => known.agent_commission
+  })
+}
+
+spec fn total_of(charges: [Charge], kind: Kind, known: Figures) -> Int {
+  charges.sum(charge => if charge.kind == kind { charged(charge.tariff, known) } else { 0 })
+}
+
+spec fn paid_by(charges: [Charge], party: Party, known: Figures) -> Int {
+  charges.sum(charge => if charge.payer == party { charged(charge.tariff, known) } else { 0 })
+}
+
+spec fn paid_to(charges: [Charge], party: Party, known: Figures) -> Int {
+  match party {
+    :company => known.fee
+    :agent => total_of(charges, :agent_commission, known)
+    :supervisor => total_of(charges, :supervisor_commission, known)
+  }
+}
+
+spec fn company_costs(charges: [Charge], known: Figures) -> Int {
+  charges.sum(charge => {
+    if charge.kind is :cost and charge.payer is :company {
+      charged(charge.tariff, known)
+    } else {
+      0
+    }
+  })
+}
+
+// Each figure comes from the whole list of charges, whatever their order.
+spec fn figures(prices: Schedule, amount: Int) -> Figures {
+  opaque
+
+  var known = Figures { amount, fee: 0, tax: 0, company_costs: 0, agent_commission: 0 }
+  known.fee = charged(prices.fee, known)
+  known.tax = total_of(prices.charges, :tax, known)
+  known.company_costs = company_costs(prices.charges, known)
+  known.agent_commission = total_of(prices.charges, :agent_commission, known)
+  known
+}
+
+// Whether each of `charges` is counted once, under its own kind, and is taken from its own payer.
+spec fn Breakdown.accounts_for(self, charges: [Charge], known: Figures) -> Bool {
+  @fee.units == known.fee
+    and @tax.units == total_of(charges, :tax, known)
+    and @costs.units == total_of(charges, :cost, known)
+    and @agent.units == paid_to(charges, :agent, known) - paid_by(charges, :agent, known)
+    and @supervisor.units
+      == paid_to(charges, :supervisor, known) - paid_by(charges, :supervisor, known)
+    and @margin.units == paid_to(charges, :company, known) - paid_by(charges, :company, known)
+}
+
 // Prices a withdrawal, and passes each charge to `on_charge` with what it comes to.
 pub fn Schedule.itemize(self, amount: Int, on_charge: fn(Charge, Money)) -> Breakdown {
   require @minimum <= amount <= @limit
+  spec known = figures(self, amount)
+  claim result.accounts_for(@charges, known)
 
   // The customer is never paid to withdraw, and no tax or cost is a source of income.
   claim result.fee >= 0 and result.tax >= 0 and result.costs >= 0
 
+  proof figures_are_settled(self, amount)
   fee = @fee.formula_at(amount).apply(Money(amount))
   var breakdown = Breakdown { fee, margin: fee }, net_fee = fee, agent_commission: Money = 0
-  for charge in @charges {
+  for at, charge in @charges {
+    invariant breakdown.accounts_for(@charges[..at], known)
+    invariant net_fee.units
+      == known.fee - breakdown.tax.units - company_costs(@charges[..at], known)
+    invariant if @charges[..at].all(done => done.kind is :tax | :cost) {
+      net_fee == breakdown.margin
+    }
+
+    invariant agent_commission.units == total_of(@charges[..at], :agent_commission, known)
+
+    proof earlier_kinds_are_done(self, at, known)
     formula = charge.tariff.formula_at(amount)
     sum = formula.apply(match formula.base {
       :amount => Money(amount)
@@ -117,11 +198,12 @@ pub fn Schedule.itemize(self, amount: Int, on_charge: fn(Charge, Money)) -> Brea
       :agent_commission => agent_commission
     })
 
+    prove sum.units == charged(charge.tariff, known)
     breakdown.pay(charge.kind, charge.payer, sum)
     on_charge(charge, sum)
     match charge.kind {
       :tax | :cost => net_fee = breakdown.margin
-      :agent_commission => agent_commission = sum
+      :agent_commission => agent_commission += sum
       :supervisor_commission => {}
     }
   }
@@ -130,5 +212,16 @@ pub fn Schedule.itemize(self, amount: Int, on_charge: fn(Charge, Money)) -> Brea
 }
 
 pub fn Schedule.price(self, amount: Int) -> Breakdown {
+  spec known = figures(self, amount)
+  claim result.accounts_for(@charges, known)
+  claim every party: Party {
+    result.kept_by(party).units == paid_to(@charges, party, known) - paid_by(@charges, party, known)
+  }
+
+  // Nobody loses money unless the schedule has them pay for something.
+  claim every party: Party {
+    result.kept_by(party) >= 0 or @charges.any(charge => charge.payer == party)
+  }
+
   @itemize(amount, (_, _) => {})
 }
