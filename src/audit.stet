@@ -48,7 +48,24 @@ pub fn Findings.is_empty(self) -> Bool {
     and Splitter.all.all(splitter => @splits(splitter).ranges.is_empty())
 }
 
+// Whether there's nothing to warn of at any amount.
+pub spec fn is_sound(prices: Schedule, tolerances: Tolerances) -> Bool {
+  minimum = prices.minimum
+  every amount in minimum..=prices.limit {
+    parts = prices.price(amount)
+    parts.margin >= 0
+      and parts.agent >= 0
+      and parts.supervisor >= 0
+      and (amount == minimum or not jumps_at(prices, amount, tolerances.jump))
+      and every part in minimum..=amount - minimum {
+        gain(prices, :customer, amount, part) <= tolerances.gain
+          and gain(prices, :agent, amount, part) <= tolerances.gain
+      }
+  }
+}
+
 pub fn examine(prices: Schedule, tolerances: Tolerances = Tolerances {}) -> Findings {
+  claim result.is_empty() == is_sound(prices, tolerances)
   claim every party: Party { result.losses(party) == find_losses(prices, party) }
   claim result.jumps == find_jumps(prices, tolerances.jump)
   claim every splitter: Splitter {

@@ -34,6 +34,10 @@ fn load(file: cli.File) -> Schedule {
 }
 
 fn check(prices: Schedule, options: Check) -> Outcome {
+  // A schedule passes just when it has no loss, and no jump or split beyond what the options allow.
+  spec allowed = audit.Tolerances { jump: options.jump, gain: options.gain }
+  claim result.exit_code == if audit.is_sound(prices, allowed) { 0 } else { 1 }
+
   tolerances = audit.Tolerances { jump: options.jump, gain: options.gain }
   found = audit.examine(prices, tolerances)
   Outcome {
