@@ -4,10 +4,12 @@
 The model follows README.md, in exact fractions, and tries every pair of withdrawals.
 """
 import math
+import operator
 import os
 import random
 import re
 import subprocess
+from collections import Counter
 from fractions import Fraction
 
 BASES = {
@@ -23,6 +25,12 @@ ROUNDINGS = {
     "round to nearest": lambda steps: math.floor(steps + Fraction(1, 2)),
 }
 PARTIES = ["company", "agent", "supervisor"]
+
+# The figure at stake, whether more of it is a gain, and the report's words.
+SPLITTERS = [
+    ("fee", -1, "Splits that cost the customer less", "saves", "the fees are"),
+    ("agent", 1, "Splits that earn the agent more", "earns an extra", "the agent keeps"),
+]
 
 
 def random_formula(rng, kind):
@@ -47,7 +55,9 @@ def random_formula(rng, kind):
 
 
 def random_charge(rng, title, kind, payer, limit):
-    starts = [1] + sorted(rng.sample(range(2, limit + 5), rng.randrange(3)))
+    # Many bands make many ranges, so that the brief report has some to leave out.
+    edges = min(rng.choice([0, 0, 1, 1, 2, 2, 30]), limit)
+    starts = [1] + sorted(rng.sample(range(2, limit + 5), edges))
     ends = [start - 1 for start in starts[1:]] + [limit + 5]
     bands = [(first, last, *random_formula(rng, kind)) for first, last in zip(starts, ends)]
     rng.shuffle(bands)
@@ -110,83 +120,151 @@ def ranges(harms, tolerance):
     return [(run[0], run[-1], max(run, key=harms.get)) for run in runs]
 
 
-def figures_in(text):
-    """Returns each figure in the text: a whole amount in naira, or a sum in kobo."""
-    return [int(re.sub("[₦,.]", "", word)) for word in re.findall(r"-?₦[\d,]+(?:\.\d\d)?", text)]
+def naira(amount):
+    return f"₦{amount:,}"
 
 
-def compare(section, harms, tolerance, example):
-    title, *lines = section.splitlines()
-    expected = ranges(harms, tolerance)
-    assert len(lines) == 2 * len(expected), (title, expected)
+def money(kobo):
+    return f"{'-' if kobo < 0 else ''}₦{abs(kobo) // 100:,}.{abs(kobo) % 100:02}"
+
+
+def span(first, last):
+    return naira(first) if first == last else f"{naira(first)} to {naira(last)}"
+
+
+def counted(count, noun):
+    return f"{count:,} {noun}{'' if count == 1 else 's'}"
+
+
+def equation(parts):
+    return (
+        "fee {fee} = tax {tax} + costs {costs} + agent {agent} + supervisor {supervisor}"
+        " + margin {company}"
+    ).format(**{name: money(kobo) for name, kobo in parts.items()})
+
+
+def section(title, harms, tolerance, example, shows_all):
+    found = ranges(harms, tolerance)
+    if not found:
+        return f"\n{title}: none\n"
+
+    by_harm = sorted(found, key=lambda run: (-harms[run[2]], run[0]))
+    shown = found if shows_all else sorted(by_harm[:5])
     count = sum(harm > tolerance for harm in harms.values())
-    assert f": {count} amount" in title if count else title.endswith(": none"), title
-    for (first, last, worst), line, detail in zip(expected, lines[::2], lines[1::2]):
-        where, what = line.split(": ")
-        assert figures_in(where) == sorted({first, last}), (line, first, last)
-        shown = figures_in(what + detail)
-        assert shown == example(worst, shown), (line, detail, example(worst, shown))
-    return count
+    text = f"\n{title}: {counted(count, 'amount')} in {counted(len(found), 'range')}\n"
+    text += "".join(f"  {span(first, last)}: {example(worst)}\n" for first, last, worst in shown)
+    if len(shown) < len(found):
+        text += f"  Not shown: {counted(len(found) - 5, 'range')}, no worse than these."
+        text += " Add --all to list every range.\n"
+    return text
+
+
+def losses(at, party, shows_all):
+    def example(n):
+        return f"at {naira(n)} the {party} loses {money(-at[n][party])}\n    {equation(at[n])}"
+
+    harms = {n: -at[n][party] for n in at}
+    return section(f"Losses for the {party}", harms, 0, example, shows_all)
+
+
+def jumps(at, tolerance, shows_all):
+    def change(n, name):
+        before, after = money(at[n - 1][name]), money(at[n][name])
+        return f"stays at {after}" if before == after else f"goes {before} → {after}"
+
+    def example(n):
+        return (
+            f"from {span(n - 1, n)} the fee {change(n, 'fee')}\n    agent {change(n, 'agent')}, "
+            f"supervisor {change(n, 'supervisor')}, margin {change(n, 'company')}"
+        )
+
+    watched = ["fee", *PARTIES]
+    harms = {n: max(abs(at[n][k] - at[n - 1][k]) for k in watched) for n in at if n - 1 in at}
+    title = f"Jumps of more than {money(tolerance)} for one more naira"
+    return section(title, harms, tolerance, example, shows_all)
+
+
+def best_gains(at, name, sign):
+    """Returns the most that a split of each amount gains, by trying every pair."""
+    minimum = min(at)
+    values = [sign * parts[name] for parts in at.values()]
+    gains = {}
+    for n in range(2 * minimum, max(at) + 1):
+        usable = values[: n - 2 * minimum + 1]
+        gains[n] = max(map(operator.add, usable, reversed(usable))) - sign * at[n][name]
+    return gains
+
+
+def splits(at, splitter, gains, tolerance, printed, shows_all):
+    name, sign, title, verb, figures = splitter
+
+    def example(n):
+        # Several splits may tie, and any of them will do, so this checks the one that was printed.
+        match = re.search(f": {naira(n)} as ₦([\\d,]+) \\+ ₦[\\d,]+ {verb}", printed)
+        assert match, f"no split of {n} that {verb} {gains[n]} kobo"
+        part = int(match[1].replace(",", ""))
+        first, second, whole = at[part][name], at[n - part][name], at[n][name]
+        assert part >= n - part and sign * (first + second - whole) == gains[n], match[0]
+        return (
+            f"{naira(n)} as {naira(part)} + {naira(n - part)} {verb} {money(gains[n])}\n"
+            f"    {figures} {money(first)} + {money(second)} = {money(first + second)}, "
+            f"against {money(whole)} for one withdrawal"
+        )
+
+    beyond = f", by over {money(tolerance)}" if tolerance else ""
+    return section(title + beyond, gains, tolerance, example, shows_all)
+
+
+def run(*arguments):
+    done = subprocess.run([os.environ["PROGRAM"], *arguments], capture_output=True, encoding="utf-8")
+    return done.returncode, done.stdout, done.stderr
+
+
+def expect(got, exit_code, stdout="", stderr=""):
+    assert got == (exit_code, stdout, stderr), (
+        f"expected exit code {exit_code}:\n{stdout}{stderr}\nbut got {got[0]}:\n{got[1]}{got[2]}"
+    )
+
+
+def compare_reports(rng, at):
+    """Tries the full report and the brief one, with random tolerances and with the default ones."""
+    gains = [best_gains(at, *splitter[:2]) for splitter in SPLITTERS]
+    jump, gain = rng.choice([0, 100, 250]), rng.choice([0, 0, 50])
+    chosen = ["--jump", str(jump / 100), "--gain", str(gain / 100)]
+    for options, jump, gain in [(["--all", *chosen], jump, gain), (chosen, jump, gain), ([], 500, 0)]:
+        got = run("check", "prices", *options)
+        shows_all = "--all" in options
+        sections = [losses(at, party, shows_all) for party in PARTIES]
+        sections.append(jumps(at, jump, shows_all))
+        sections += [splits(at, *pair, gain, got[1], shows_all) for pair in zip(SPLITTERS, gains)]
+        shapes = [
+            "empty" if text.endswith(": none\n") else "cut down" if "Not shown" in text else "whole"
+            for text in sections
+        ]
+        tried.update(enumerate(shapes))
+        heading = f"Examined every whole-naira amount from {span(min(at), max(at))}.\n"
+        expect(got, 0 if set(shapes) == {"empty"} else 1, heading + "".join(sections))
 
 
 def check(seed):
-    """Returns how many amounts each section of the report has."""
     rng = random.Random(seed)
     minimum = rng.choice([1, 1, 2, 7, 30])
     limit = minimum + rng.choice([0, 1, 40, 150, 300])
-    jump, gain = rng.choice([0, 100, 250]), rng.choice([0, 0, 50])
     charges = random_charges(rng, limit)
     with open("prices", "w") as file:
         print(f"minimum: {minimum}\nlimit: {limit}", *(c["text"] for c in charges), sep="\n", file=file)
 
-    options = ["--all", "--jump", str(jump / 100), "--gain", str(gain / 100)]
-    command = [os.environ["PROGRAM"], "check", "prices", *options]
-    run = subprocess.run(command, capture_output=True, encoding="utf-8")
-    assert run.stderr == "", run.stderr
-    _, *losses, jumps, customer_splits, agent_splits = run.stdout.split("\n\n")
-    at = {amount: price(charges, amount) for amount in range(minimum, limit + 1)}
-    counts = []
-
-    for party, section in zip(PARTIES, losses):
-        harms = {n: -at[n][party] for n in at}
-        counts.append(compare(section, harms, 0, lambda n, _: [n, harms[n], *at[n].values()]))
-
-    watched = ["fee", "agent", "supervisor", "company"]
-
-    def jump_example(n, _):
-        changes = [dict.fromkeys([at[n - 1][name], at[n][name]]) for name in watched]
-        return [n - 1, n] + [kobo for change in changes for kobo in change]
-
-    harms = {n: max(abs(at[n][k] - at[n - 1][k]) for k in watched) for n in at if n > minimum}
-    counts.append(compare(jumps, harms, jump, jump_example))
-
-    for section, name, sign in [(customer_splits, "fee", -1), (agent_splits, "agent", 1)]:
-        def gained(n, part):
-            return sign * (at[part][name] + at[n - part][name] - at[n][name])
-
-        def split_example(n, shown):
-            part = shown[1]  # Several splits may tie, and any of them will do.
-            assert gained(n, part) == harms[n]
-            first, second = at[part][name], at[n - part][name]
-            return [n, part, n - part, harms[n], first, second, first + second, at[n][name]]
-
-        harms = {
-            n: max(gained(n, part) for part in range(minimum, n - minimum + 1))
-            for n in range(2 * minimum, limit + 1)
-        }
-        counts.append(compare(section, harms, gain, split_example))
-
-    assert run.returncode == (1 if any(counts) else 0)
-    return counts
+    compare_reports(rng, {amount: price(charges, amount) for amount in range(minimum, limit + 1)})
 
 
-results = []
-for seed in range(150):
+tried = Counter()
+for seed in range(200):
     try:
-        results.append(check(seed))
+        check(seed)
     except Exception:
         print(f"seed {seed}:\n{open('prices').read()}")
         raise
 
-for counts in zip(*results):
-    assert any(counts) and not all(counts), "each section should be tried both full and empty"
+for index in range(6):
+    for shape in ["empty", "whole", "cut down"]:
+        assert tried[index, shape], f"section {index} was never {shape}"
