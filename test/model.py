@@ -1,8 +1,10 @@
 #!/usr/bin/env python3
-"""Compares the built program's whole report with a slow model's, on random schedules.
+"""Compares all that the built program prints with a slow model's, on random schedules.
 
 The model follows README.md, in exact fractions, and tries every pair of withdrawals.
 """
+import copy
+import itertools
 import math
 import operator
 import os
@@ -61,9 +63,7 @@ def random_charge(rng, title, kind, payer, limit):
     ends = [start - 1 for start in starts[1:]] + [limit + 5]
     bands = [(first, last, *random_formula(rng, kind)) for first, last in zip(starts, ends)]
     rng.shuffle(bands)
-    heading = title if payer == "company" else f"{title} paid by {payer}"
-    lines = [heading] + [f"  {first} to {last}: {text}" for first, last, text, _ in bands]
-    return {"kind": kind, "payer": payer, "bands": bands, "text": "\n".join(lines)}
+    return {"title": title, "kind": kind, "payer": payer, "bands": bands}
 
 
 def random_charges(rng, limit):
@@ -77,7 +77,22 @@ def random_charges(rng, limit):
     return [random_charge(rng, *heading, limit) for heading in headings]
 
 
-def price(charges, amount):
+def write_schedule(minimum, limit, charges):
+    """Saves the schedule, and notes in each charge the lines of its heading and its bands."""
+    lines = [f"minimum: {minimum}", f"limit: {limit}"]
+    for charge in charges:
+        title, payer = charge["title"], charge["payer"]
+        lines.append(title if payer == "company" else f"{title} paid by {payer}")
+        charge["line"], charge["band lines"] = len(lines), []
+        for first, last, text, _ in charge["bands"]:
+            lines.append(f"  {first} to {last}: {text}")
+            charge["band lines"].append(len(lines))
+
+    with open("prices", "w", encoding="utf-8") as file:
+        file.write("\n".join(lines))
+
+
+def price(charges, amount, on_charge=lambda charge, kobo: None):
     """Returns the fee and its parts, in kobo."""
     figures = {"of amount": amount}
     paid = dict.fromkeys(PARTIES, 0)
@@ -86,9 +101,11 @@ def price(charges, amount):
         sums = 0
         for charge in (charge for charge in charges if charge["kind"] == kind):
             [formula] = [f for first, last, _, f in charge["bands"] if first <= amount <= last]
-            sums += formula(figures)
+            due = formula(figures)
+            on_charge(charge, int(due * 100))
+            sums += due
             if kind != "fee":
-                paid[charge["payer"]] += formula(figures)
+                paid[charge["payer"]] += due
         return sums
 
     fee = figures["of fee"] = figures["included in fee"] = total("fee")
@@ -246,15 +263,87 @@ def compare_reports(rng, at):
         expect(got, 0 if set(shapes) == {"empty"} else 1, heading + "".join(sections))
 
 
+def compare_explanation(charges, amount):
+    rows = []
+
+    def add_row(charge, kobo):
+        payer = "customer" if charge["kind"] == "fee" else charge["payer"]
+        rows.append((charge["title"], money(kobo), payer))
+
+    parts = price(charges, amount, add_row)
+    left, right = (max(len(row[column]) for row in rows) for column in [0, 1])
+    table = "".join(f"  {title:{left}}  {due:>{right}}  paid by the {by}\n" for title, due, by in rows)
+    expected = f"Withdrawing {naira(amount)}\n{table}  {equation(parts)}\n"
+    expect(run("explain", "prices", str(amount)), 0, expected)
+
+
+def compare_explanations(rng, minimum, limit, charges):
+    edges = [n for charge in charges for band in charge["bands"] for n in band[:2]]
+    inside = [n for n in edges if minimum <= n <= limit] + [rng.randint(minimum, limit)]
+    for amount in {minimum, limit, *rng.choices(inside, k=3)}:
+        compare_explanation(charges, amount)
+
+    for amount in [minimum - 1, limit + 1]:
+        message = f'fee-audit: "{amount}" isn\'t a whole amount from {span(minimum, limit)}\n'
+        expect(run("explain", "prices", str(amount)), 2, stderr=message)
+
+
+def damage(rng, bands):
+    """Drops or repeats a band, or moves one of its ends. That may leave the bands sound."""
+    first, last, *formula = bands.pop(rng.randrange(len(bands)))
+    shift = rng.choice([-9, -1, 1, 9])
+    for ends in rng.choice([
+        [],
+        [(first, last), (first, last)],
+        [(first, last), (last, last)],
+        [(min(max(first + shift, 1), last), last)],
+        [(first, max(last + shift, first))],
+    ]):
+        bands.insert(rng.randint(0, len(bands)), (*ends, *formula))
+
+
+def flaw_messages(minimum, limit, charge):
+    """Counts the bands of each amount, and returns each fair way to report the lowest flaw."""
+    bands = [(*band[:2], line) for band, line in zip(charge["bands"], charge["band lines"])]
+    ends = [minimum, limit] + [n for band in bands for n in band[:2]]
+    amounts = range(min(ends), max(ends) + 1)
+    lines = {n: [line for first, last, line in bands if first <= n <= last] for n in amounts}
+    for n in amounts:
+        if len(lines[n]) > 1:
+            tried["overlap", n > limit] += 1
+            what = f"two bands of {charge['title']} both cover {naira(n)}"
+            return [f"lines {a} and {b}: {what}" for a, b in itertools.combinations(lines[n], 2)]
+        if not lines[n]:
+            tried["gap", n > limit] += 1
+            gap = list(itertools.takewhile(lambda n: not lines[n], range(n, amounts.stop)))
+            return [f"line {charge['line']}: no band of {charge['title']} covers {span(n, gap[-1])}"]
+
+    tried["sound after damage"] += 1
+    return []
+
+
+def compare_damaged(rng, minimum, limit, charges):
+    charge = rng.choice(charges)
+    damage(rng, charge["bands"])
+    write_schedule(minimum, limit, charges)
+    messages = [f"fee-audit: prices: {text}\n" for text in flaw_messages(minimum, limit, charge)]
+    if not messages:
+        return compare_explanations(rng, minimum, limit, charges)
+
+    for got in [run("check", "prices"), run("explain", "prices", str(minimum))]:
+        expect(got, 2, stderr=got[2] if got[2] in messages else messages[0])
+
+
 def check(seed):
     rng = random.Random(seed)
     minimum = rng.choice([1, 1, 2, 7, 30])
     limit = minimum + rng.choice([0, 1, 40, 150, 300])
     charges = random_charges(rng, limit)
-    with open("prices", "w") as file:
-        print(f"minimum: {minimum}\nlimit: {limit}", *(c["text"] for c in charges), sep="\n", file=file)
-
+    write_schedule(minimum, limit, charges)
     compare_reports(rng, {amount: price(charges, amount) for amount in range(minimum, limit + 1)})
+    compare_explanations(rng, minimum, limit, charges)
+    for _ in range(3):
+        compare_damaged(rng, minimum, limit, copy.deepcopy(charges))
 
 
 tried = Counter()
@@ -262,9 +351,14 @@ for seed in range(200):
     try:
         check(seed)
     except Exception:
-        print(f"seed {seed}:\n{open('prices').read()}")
+        print(f"seed {seed}:\n{open('prices', encoding='utf-8').read()}")
         raise
 
-for index in range(6):
-    for shape in ["empty", "whole", "cut down"]:
-        assert tried[index, shape], f"section {index} was never {shape}"
+# Each section should have had each shape, and each flaw been both within the limit and above it.
+wanted = [
+    *itertools.product(range(6), ["empty", "whole", "cut down"]),
+    *itertools.product(["overlap", "gap"], [False, True]),
+    "sound after damage",
+]
+for case in wanted:
+    assert tried[case], f"no schedule tried {case}"
