@@ -12,6 +12,7 @@ import random
 import re
 import subprocess
 from collections import Counter
+from decimal import Decimal
 from fractions import Fraction
 
 BASES = {
@@ -26,6 +27,7 @@ ROUNDINGS = {
     "round down to": math.floor,
     "round to nearest": lambda steps: math.floor(steps + Fraction(1, 2)),
 }
+LARGEST = 1_000_000_000
 PARTIES = ["company", "agent", "supervisor"]
 
 # The figure at stake, whether more of it is a gain, and the report's words.
@@ -35,38 +37,59 @@ SPLITTERS = [
 ]
 
 
-def random_formula(rng, kind):
+def spell(rng, figure):
+    """Writes a sum or an amount in one of the ways that staff may."""
+    figure = Decimal(figure)
+    return rng.choice([f"{figure:f}", f"{figure:,f}", f"₦{figure:,f}"])
+
+
+def random_formula(rng, kind, scale):
     """Returns a formula's text, and a function that works it out from the figures so far."""
-    flat = rng.choice(["0", "0", "0.35", "2", "6"])
-    rate = rng.choice(["0", "1.5", "7.5", "10", "33.3333", "50"])
+    flat = Decimal(rng.choice(["0", "0", "0.35", "2", "6"])) * scale
+    rate = rng.choice(["0", "0.0001", "1.5", "7.5", "10", "33.3333", "50", "100"])
     base = rng.choice(BASES[kind])
     rounding = rng.choice(list(ROUNDINGS))
-    step = rng.choice(["0.01", "0.01", "0.05", "1", "5"])
-    least = rng.choice(["0", "0", "1.25"])
-    cap = rng.choice(["3", "12.34", "1000"])
+    step = Decimal(rng.choice(["0.01", "0.01", "0.05", "1", "5", 5 * scale]))
+    least = Decimal(rng.choice(["0", "0", "1.25"])) * scale
+    cap = rng.choice([3 * scale, Decimal("12.34") * scale, None])
+
+    share = Fraction(rate) / 100
+    if base == "included in fee":
+        share /= 1 + share
 
     def work_out(figures):
-        share = Fraction(rate) / 100
-        if base == "included in fee":
-            share /= 1 + share
         exact = Fraction(flat) + share * max(figures[base], 0)
         rounded = ROUNDINGS[rounding](exact / Fraction(step)) * Fraction(step)
-        return min(max(rounded, Fraction(least)), Fraction(cap))
+        raised = max(rounded, Fraction(least))
+        return raised if cap is None else min(raised, Fraction(cap))
 
-    return f"{flat} + {rate}% {base}, {rounding} {step}, min {least}, cap {cap}", work_out
+    def written(*parts):
+        """Shuffles the parts, and usually leaves out those that aren't needed."""
+        texts = [text for text, is_needed in parts if is_needed or rng.randrange(4) == 0]
+        return rng.sample(texts, len(texts))
+
+    terms = written((spell(rng, flat), flat != 0), (f"{rate}% {base}", rate != "0")) or ["0"]
+    clauses = written(
+        (f"{rounding} {spell(rng, step)}", (rounding, str(step)) != ("round to nearest", "0.01")),
+        (f"min {spell(rng, least)}", least != 0),
+        *([] if cap is None else [(f"cap {spell(rng, cap)}", True)]),
+    )
+    return ", ".join([rng.choice([" + ", "+"]).join(terms), *clauses]), work_out
 
 
-def random_charge(rng, title, kind, payer, limit):
+def random_charge(rng, title, kind, payer, minimum, limit, scale):
     # Many bands make many ranges, so that the brief report has some to leave out.
-    edges = min(rng.choice([0, 0, 1, 1, 2, 2, 30]), limit)
-    starts = [1] + sorted(rng.sample(range(2, limit + 5), edges))
-    ends = [start - 1 for start in starts[1:]] + [limit + 5]
-    bands = [(first, last, *random_formula(rng, kind)) for first, last in zip(starts, ends)]
+    top = min(limit + 5, LARGEST)
+    places = range(max(minimum - 30, 2), top)
+    edges = rng.sample(places, min(rng.choice([0, 0, 1, 1, 2, 2, 30]), len(places)))
+    starts = [rng.choice([1, 1, min([minimum, *(edge - 1 for edge in edges)])]), *sorted(edges)]
+    ends = [start - 1 for start in starts[1:]] + [rng.choice([top, LARGEST])]
+    bands = [(first, last, *random_formula(rng, kind, scale)) for first, last in zip(starts, ends)]
     rng.shuffle(bands)
     return {"title": title, "kind": kind, "payer": payer, "bands": bands}
 
 
-def random_charges(rng, limit):
+def random_charges(rng, minimum, limit, scale):
     headings = [("fee", "fee", "company")]
     headings += [(f"tax {n}", "tax", "company") for n in range(rng.randrange(3))]
     headings += [(f"cost {n}", "cost", rng.choice(PARTIES)) for n in range(rng.randrange(3))]
@@ -74,18 +97,30 @@ def random_charges(rng, limit):
     if rng.randrange(4):
         headings.append(("commission supervisor", "supervisor", rng.choice(["company", "agent"])))
     rng.shuffle(headings)
-    return [random_charge(rng, *heading, limit) for heading in headings]
+    return [random_charge(rng, *heading, minimum, limit, scale) for heading in headings]
 
 
-def write_schedule(minimum, limit, charges):
+def write_schedule(rng, minimum, limit, charges):
     """Saves the schedule, and notes in each charge the lines of its heading and its bands."""
-    lines = [f"minimum: {minimum}", f"limit: {limit}"]
+    lines = [f"limit: {spell(rng, limit)}"]
+    if minimum > 1 or rng.randrange(2):
+        lines.append(f"minimum: {spell(rng, minimum)}  # minimum: 9")
+
     for charge in charges:
         title, payer = charge["title"], charge["payer"]
-        lines.append(title if payer == "company" else f"{title} paid by {payer}")
+        lines += rng.choice([[], [""], ["# cost unused: 9"]])
+        names_payer = payer != "company" or (title != "fee" and rng.randrange(4) == 0)
+        lines.append(f"{title} paid by {payer}" if names_payer else title)
         charge["line"], charge["band lines"] = len(lines), []
         for first, last, text, _ in charge["bands"]:
-            lines.append(f"  {first} to {last}: {text}")
+            if (first, last) == (1, LARGEST) and not charge["band lines"]:
+                lines[-1] += f": {text}"
+            elif first == 1 and rng.randrange(3):
+                lines.append(f"  up to {spell(rng, last)}: {text}")
+            elif last == LARGEST and rng.randrange(3):
+                lines.append(f"  from {spell(rng, first)}: {text}")
+            else:
+                lines.append(f"  {spell(rng, first)} to {spell(rng, last)}: {text}")
             charge["band lines"].append(len(lines))
 
     with open("prices", "w", encoding="utf-8") as file:
@@ -208,7 +243,8 @@ def best_gains(at, name, sign):
     gains = {}
     for n in range(2 * minimum, max(at) + 1):
         usable = values[: n - 2 * minimum + 1]
-        gains[n] = max(map(operator.add, usable, reversed(usable))) - sign * at[n][name]
+        smaller = usable[: len(usable) // 2 + 1]
+        gains[n] = max(map(operator.add, smaller, reversed(usable))) - sign * at[n][name]
     return gains
 
 
@@ -233,7 +269,8 @@ def splits(at, splitter, gains, tolerance, printed, shows_all):
 
 
 def run(*arguments):
-    done = subprocess.run([os.environ["PROGRAM"], *arguments], capture_output=True, encoding="utf-8")
+    command = [os.environ["PROGRAM"], *arguments]
+    done = subprocess.run(command, capture_output=True, encoding="utf-8")
     return done.returncode, done.stdout, done.stderr
 
 
@@ -248,7 +285,8 @@ def compare_reports(rng, at):
     gains = [best_gains(at, *splitter[:2]) for splitter in SPLITTERS]
     jump, gain = rng.choice([0, 100, 250]), rng.choice([0, 0, 50])
     chosen = ["--jump", str(jump / 100), "--gain", str(gain / 100)]
-    for options, jump, gain in [(["--all", *chosen], jump, gain), (chosen, jump, gain), ([], 500, 0)]:
+    runs = [(["--all", *chosen], jump, gain), (chosen, jump, gain), ([], 500, 0)]
+    for options, jump, gain in runs:
         got = run("check", "prices", *options)
         shows_all = "--all" in options
         sections = [losses(at, party, shows_all) for party in PARTIES]
@@ -272,7 +310,9 @@ def compare_explanation(charges, amount):
 
     parts = price(charges, amount, add_row)
     left, right = (max(len(row[column]) for row in rows) for column in [0, 1])
-    table = "".join(f"  {title:{left}}  {due:>{right}}  paid by the {by}\n" for title, due, by in rows)
+    table = "".join(
+        f"  {title:{left}}  {due:>{right}}  paid by the {payer}\n" for title, due, payer in rows
+    )
     expected = f"Withdrawing {naira(amount)}\n{table}  {equation(parts)}\n"
     expect(run("explain", "prices", str(amount)), 0, expected)
 
@@ -297,26 +337,28 @@ def damage(rng, bands):
         [(first, last), (first, last)],
         [(first, last), (last, last)],
         [(min(max(first + shift, 1), last), last)],
-        [(first, max(last + shift, first))],
+        [(first, max(min(last + shift, LARGEST), first))],
     ]):
         bands.insert(rng.randint(0, len(bands)), (*ends, *formula))
 
 
 def flaw_messages(minimum, limit, charge):
-    """Counts the bands of each amount, and returns each fair way to report the lowest flaw."""
+    """Returns each fair way to report the charge's lowest flaw."""
     bands = [(*band[:2], line) for band, line in zip(charge["bands"], charge["band lines"])]
     ends = [minimum, limit] + [n for band in bands for n in band[:2]]
-    amounts = range(min(ends), max(ends) + 1)
+
+    # The bands that an amount is in can only change beside one of these ends.
+    amounts = sorted({n + k for n in ends for k in [-1, 0, 1] if min(ends) <= n + k <= max(ends)})
     lines = {n: [line for first, last, line in bands if first <= n <= last] for n in amounts}
-    for n in amounts:
+    for index, n in enumerate(amounts):
         if len(lines[n]) > 1:
             tried["overlap", n > limit] += 1
             what = f"two bands of {charge['title']} both cover {naira(n)}"
             return [f"lines {a} and {b}: {what}" for a, b in itertools.combinations(lines[n], 2)]
         if not lines[n]:
             tried["gap", n > limit] += 1
-            gap = list(itertools.takewhile(lambda n: not lines[n], range(n, amounts.stop)))
-            return [f"line {charge['line']}: no band of {charge['title']} covers {span(n, gap[-1])}"]
+            *_, last = itertools.takewhile(lambda n: not lines[n], amounts[index:])
+            return [f"line {charge['line']}: no band of {charge['title']} covers {span(n, last)}"]
 
     tried["sound after damage"] += 1
     return []
@@ -325,7 +367,7 @@ def flaw_messages(minimum, limit, charge):
 def compare_damaged(rng, minimum, limit, charges):
     charge = rng.choice(charges)
     damage(rng, charge["bands"])
-    write_schedule(minimum, limit, charges)
+    write_schedule(rng, minimum, limit, charges)
     messages = [f"fee-audit: prices: {text}\n" for text in flaw_messages(minimum, limit, charge)]
     if not messages:
         return compare_explanations(rng, minimum, limit, charges)
@@ -334,12 +376,21 @@ def compare_damaged(rng, minimum, limit, charges):
         expect(got, 2, stderr=got[2] if got[2] in messages else messages[0])
 
 
+def random_size(rng, seed):
+    """Returns a minimum, a limit, and how many times larger than usual the sums are."""
+    if seed < 4:  # Real prices, and enough amounts for the search for splits to take long strides.
+        return rng.choice([1, 100, 1000]), 10_000, 50
+    if seed < 24:  # The largest figures that staff can enter.
+        return LARGEST - 100, LARGEST, rng.choice([1, 80_000_000])
+    minimum = rng.choice([1, 1, 2, 7, 30])
+    return minimum, minimum + rng.choice([0, 1, 40, 150, 300]), 1
+
+
 def check(seed):
     rng = random.Random(seed)
-    minimum = rng.choice([1, 1, 2, 7, 30])
-    limit = minimum + rng.choice([0, 1, 40, 150, 300])
-    charges = random_charges(rng, limit)
-    write_schedule(minimum, limit, charges)
+    minimum, limit, scale = random_size(rng, seed)
+    charges = random_charges(rng, minimum, limit, scale)
+    write_schedule(rng, minimum, limit, charges)
     compare_reports(rng, {amount: price(charges, amount) for amount in range(minimum, limit + 1)})
     compare_explanations(rng, minimum, limit, charges)
     for _ in range(3):
@@ -347,7 +398,7 @@ def check(seed):
 
 
 tried = Counter()
-for seed in range(200):
+for seed in range(224):
     try:
         check(seed)
     except Exception:
