@@ -31,6 +31,8 @@
   there either.
 - Only a schedule's first mistake is reported. Two charges can't have the same name, and a min can't
   be above its cap.
+- A charge's name can't hold the words "paid by", in any case or punctuation, since that's likely to
+  be a miswritten payer.
 - A schedule is UTF-8 text with its keywords in lower case. Its sums may have a ₦ and commas between
   thousands, but those in `--jump` and `--gain` may not.
 - So that the arithmetic is exact in 64 bits, no figure is above ₦1,000,000,000, and a percentage is

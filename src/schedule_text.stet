@@ -73,6 +73,10 @@ fn read_heading(label: Str) -> Heading {
     )
   }
 
+  if mentions_payer(title) {
+    mistake(`write the payer just as in "cost cash handling paid by agent"`)
+  }
+
   name = paid_by else return Heading { kind, title }
   payer = Party.from_name(name) else mistake("\"{name}\" isn't company, agent or supervisor")
   if kind is some(known) and schedule.may_pay(known, payer) {
@@ -80,6 +84,13 @@ fn read_heading(label: Str) -> Heading {
   }
 
   mistake("{title} can't be paid by the {name}")
+}
+
+// A name can be anything, so a miswritten "paid by" would pass for one, and the company would pay.
+fn mentions_payer(title: Str) -> Bool {
+  letters = title.lower_ascii().bytes.map(byte => if byte.is_letter() { byte } else { ' ' })
+  words = letters.words().list()
+  any at in 1..words.size { words[at - 1] == "paid" and words[at] == "by" }
 }
 
 fn Draft.add_section(edit self, heading: Heading, line: Int) {

@@ -83,6 +83,21 @@ test "only the company pays a tax, and nobody pays their own commission" {
   )
 }
 
+test "a payer that's miswritten isn't taken for part of a name, which would bill the company" {
+  title = each(
+    "cost cash Paid by agent",
+    "cost cash (paid by agent)",
+    "cost cash paid-by agent",
+    "cost cash\u{a0}paid\u{a0}by\u{a0}agent",
+    "cost cash paid by",
+  )
+
+  expect complaint("{title}: 1")
+    == `line 1: write the payer just as in "cost cash handling paid by agent"`
+}
+
+expect complaint("limit: 5\nfee: 1\ncommission agent: 0\ncost prepaid by card: 1") == "accepted"
+
 test "a schedule needs a limit, a fee and the agent's commission" {
   expect complaint("").starts_with("there's no limit")
   expect complaint("limit: 5\nminimum: 6") == "the minimum is above the limit"
