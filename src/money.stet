@@ -21,11 +21,12 @@ pub fn show_range(first: Int, last: Int) -> Text {
   if first == last { show_amount(first) } else { "{show_amount(first)} to {show_amount(last)}" }
 }
 
-// Commas have to be between thousands, so that a slip such as 1,50 isn't read as 150.
+// Commas have to be between thousands, so that 1,50 isn't read as 150, or 0,500 as 500.
 fn without_commas(text: Str) -> Text? {
   (whole, fraction) = text.cut('.')
   digits = whole.replace(",", "")
-  if not is_digits(digits) or (whole != digits and whole != digits.with_commas()) { return none }
+  if not is_digits(digits) { return none }
+  if whole != digits and (whole.starts_with("0") or whole != digits.with_commas()) { return none }
   places = fraction else return digits
   if is_digits(places) { "{digits}.{places}" } else { none }
 }

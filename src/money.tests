@@ -11,6 +11,11 @@ test "a price that could be a slip is refused" {
   expect read_price(text) is none
 }
 
+test "a comma after a leading zero is a mistyped decimal point, and doesn't mark thousands" {
+  expect read_price(each("0,500", "00,500", "01,500")) is none
+  expect read_percent("0,075%") is none
+}
+
 test "each kind of number is refused outside its range" {
   expect read_price("1,000,000,000") is not none
   expect read_price(each("1,000,000,000.01", "99999999999999999999")) is none
