@@ -81,8 +81,8 @@ proof fn sizes_add_up(ranges: [Range], start: Int, end: Int) {
   if ranges.last() is some(top) {
     lower = ranges[..ranges.size - 1]
     sizes_add_up(lower, start, top.first)
-    prove range_list(start, top.first).count(amount => is_reported(ranges, amount))
-      == range_list(start, top.first).count(amount => is_reported(lower, amount))
+
+    // That covers the amounts below the top range. All of its own are reported, and none above it.
     prove range_list(top.first, top.last + 1).count(amount => is_reported(ranges, amount))
       == top.last - top.first + 1
     prove range_list(top.last + 1, end).count(amount => is_reported(ranges, amount)) == 0

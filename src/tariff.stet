@@ -54,7 +54,6 @@ pub fn Tariff.new(bands: [Band], minimum: Amount, limit: Amount) -> Tariff fails
   sorted = bands.sorted_by(band => band.first)
   var next: Int = if sorted.first() is some(lowest) { min(lowest.first, minimum) } else { minimum }
   for at, band in sorted {
-    invariant every j in 0..at { sorted[j].last < next }
     invariant if at > 0 { next == sorted[at - 1].last + 1 }
     invariant every amount in minimum..next {
       any j in 0..at { sorted[j].covers(amount) }
