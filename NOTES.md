@@ -10,8 +10,10 @@
   naira withdrawn, and staff can choose another size.
 
 ## Rules that must always hold
-1. Each fee equals its tax, costs, commissions and remaining margin, to the kobo.
+1. Each fee equals its tax, costs, commissions and remaining margin, to the kobo. Every charge that
+   the schedule lists is counted once, and is taken from the party who pays it.
 2. Every warning includes an amount that demonstrates it, and no range has a harmless amount in it.
+   Ranges are in order and as long as they can be, and each one's example is its worst amount.
 3. No amount up to the limit is passed over: every loss, jump and worthwhile split is found.
 4. Overlapping or missing bands stop the audit, and the message names an amount that shows why.
 5. A charge is rounded once, in the way that staff asked for, and is never above its cap.
@@ -34,7 +36,7 @@
 - A charge's name can't hold the words "paid by", in any case or punctuation, since that's likely to
   be a miswritten payer.
 - A schedule is UTF-8 text with its keywords in lower case. Its sums may have a ₦ and commas between
-  thousands, but those in `--jump` and `--gain` may not.
+  thousands, but those in `--jump` and `--gain` may not. A figure with commas can't begin with 0.
 - So that the arithmetic is exact in 64 bits, no figure is above ₦1,000,000,000, and a percentage is
   at most 100% with four decimal places. The audit takes about 24 bytes for each amount, so memory
   may run out before the limit gets that high.

@@ -76,19 +76,40 @@ cap apply after that. "₦100 for each ₦5,000 or part of it" is `2% of amount,
 
 ## What's proved, and what's tested
 
-Proved, for every schedule on which the audit finishes:
+The proofs begin with the bands and formulas that were read from the file, and end with the findings
+and the exit code, before anything is printed. They hold for every schedule on which the audit
+finishes.
 
-- Each fee equals its tax, costs, commissions and margin, to the kobo.
-- Given what each amount is priced at, the audit finds every loss, jump and split beyond its
-  tolerance, and every amount in a range that it finds has that problem. Each range's example is
-  inside it, and the loss or gain found there is the true one.
-- Bands are accepted only if every amount from the minimum to the limit is in exactly one, and an
-  amount is priced by the band that it's in. An overlap or a gap that's found is real.
-- A charge is never negative or above its cap. Unless it's at its cap, it's at least its min, and
-  unless it's at one of those, it's a multiple of the sum that it's rounded to.
+- **Bands.** A schedule has exactly one band of the fee and of each charge for every amount from its
+  minimum to its limit, and an amount is priced by that band. Bands are refused only if they really
+  overlap or leave a gap, and the amounts and the overlapping lines that are found show it.
+- **Each charge** is its flat part plus its percentage, worked out exactly, rounded once in the way
+  that was asked for, and then held between its min and its cap. The percentage is of the figure in
+  the table above, and never of one that depends on it.
+- **Each fee** equals its tax, costs, commissions and margin, to the kobo. Every charge is counted
+  once, under its own kind, and is taken from the party who pays it. So nobody loses money unless
+  the schedule has them pay for something.
+- **Warnings.** The audit finds every loss, and every jump and split beyond its tolerance, and every
+  amount in a range has that problem. Each range's example is the worst amount in it, or the lowest
+  of those that tie, and the loss, jump or gain found there is the true one. No other split of that
+  amount gains more.
+- **Ranges** are in order, apart from each other and as long as they can be, and counting their
+  amounts counts each one once. When they're cut down, none that's left out is worse than one that's
+  kept.
+- **The verdict** of `check` is 0 if there's nothing to warn of, and otherwise 1.
 
-Only tested: reading the schedule, what each charge comes to and whose share it goes in or out of,
-the wording and figures of the printed report, the choice of the worst five, and exit codes.
-test/model.py compares full reports on random schedules with a slow model that tries every pair.
+Only tested:
 
-Checked at run time: arithmetic stops the program if it would overflow.
+- Reading the command line and the schedule: that each line becomes the band, formula and payer that
+  it says, that no line is dropped, and that the lowest overlap or gap is the one that's reported.
+- All that's printed: the words and figures of the report, of `explain` and of refusals, which
+  ranges and counts go under which heading, and that the brief report keeps five.
+- That the program exits with its verdict, and exit codes 2 and 3.
+
+test/model.py compares all that `check` and `explain` print with a slow model that tries every pair,
+on 224 random schedules and on copies whose bands are damaged. Most have about 300 amounts or fewer,
+four have up to 10,000, and twenty end at ₦1,000,000,000. test/large.sh checks a few lines of one
+report on two million amounts.
+
+Checked at run time: the program stops if its arithmetic would overflow, or if it's about to price
+an amount that's below the minimum or above the limit. Nothing is proved about time or memory.
