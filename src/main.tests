@@ -76,6 +76,16 @@ test "overlapping or missing bands stop the audit" with scenarios {
   run_on(prices, "check prices", got => { expect got == refused(message) })
 }
 
+test "bands that are written beside a charge's name don't get past the audit" with scenarios {
+  levy = each("cost levy from 50: 2", "cost levy up to 50: 1\ncost levy from 50: 2")
+  run_on("limit: 99\nfee: 9\ncommission agent: 0\n{levy}", "check prices", got => {
+    expect got == refused(
+      "prices: line 4: bands and figures go after the colon or on the lines below. "
+        + `If a name has a digit, put it in quotes, as in cost "3G data"`
+    )
+  })
+}
+
 // Each ₦10 has a range of losses, and the last range is the worst.
 const seven_losses = """
   limit: 69
