@@ -98,6 +98,38 @@ test "a payer that's miswritten isn't taken for part of a name, which would bill
 
 expect complaint("limit: 5\nfee: 1\ncommission agent: 0\ncost prepaid by card: 1") == "accepted"
 
+// All that a schedule's figures can set, or none if it's refused.
+fn terms_of(text: Str) -> (Int, Int, Tariff, List<Tariff>)? {
+  parsed = read(text) catch _ { return none }
+  (parsed.minimum, parsed.limit, parsed.fee, parsed.charges.map(charge => charge.tariff))
+}
+
+test "no figure is ignored, wherever it's written" (one: Amount, other: Amount) {
+  phrase = each(
+    "N",
+    "from N",
+    "up to N",
+    "1 to N",
+    "above ₦N",
+    "(N+)",
+    "over Nk",
+    ">=N",
+    "cap N",
+    ", cap N",
+    "+ N",
+    "N%",
+    `"A" from N "B"`,
+    `"from N`,
+  )
+
+  plain = "limit: 9\nfee: 5\ntax: 1\ncost bank levy paid by agent\nfrom 1: 2\ncommission agent: 3"
+  for at in 0..=plain.size {
+    marked = "{plain[..at]} {phrase} {plain[at..]}"
+    terms = terms_of(marked.replace("N", one.with_commas())) else continue
+    expect one == other or terms_of(marked.replace("N", other.with_commas())) != terms
+  }
+}
+
 test "a schedule needs a limit, a fee and the agent's commission" {
   expect complaint("").starts_with("there's no limit")
   expect complaint("limit: 5\nminimum: 6") == "the minimum is above the limit"
