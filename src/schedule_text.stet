@@ -60,8 +60,8 @@ fn read_amount(text: Str) -> Amount {
 }
 
 fn read_heading(label: Str) -> Heading {
-  (title, paid_by) = label.cut_text(" paid by ")
-  kind: Kind? = match title.words().list() {
+  (written, paid_by) = label.cut_text(" paid by ")
+  kind: Kind? = match written.words().list() {
     ["fee"] => none
     ["tax", ..] => :tax
     ["cost", ..] => :cost
@@ -73,6 +73,7 @@ fn read_heading(label: Str) -> Heading {
     )
   }
 
+  title = read_title(written)
   if mentions_payer(title) {
     mistake(`write the payer just as in "cost cash handling paid by agent"`)
   }
@@ -84,6 +85,22 @@ fn read_heading(label: Str) -> Heading {
   }
 
   mistake("{title} can't be paid by the {name}")
+}
+
+// A band or a cap would be ignored if it passed for part of a name, so digits need quotes there.
+fn read_title(written: Str) -> Text {
+  if written.split('"').list() is [keyword, name, ""] and keyword is "tax " | "cost " {
+    return keyword + name
+  }
+
+  if written.bytes.any(byte => byte.is_digit()) {
+    mistake(
+      "bands and figures go after the colon or on the lines below. "
+        + `If a name has a digit, put it in quotes, as in cost "3G data"`
+    )
+  }
+
+  written
 }
 
 // A name can be anything, so a miswritten "paid by" would pass for one, and the company would pay.

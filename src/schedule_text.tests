@@ -130,6 +130,11 @@ test "no figure is ignored, wherever it's written" (one: Amount, other: Amount) 
   }
 }
 
+test "a name in quotes may have digits" {
+  parsed = read(sample + "\ncost \"9mobile SMS\" paid by agent: 4")
+  expect parsed.charges.any(charge => charge.title == "cost 9mobile SMS" and charge.payer is :agent)
+}
+
 test "a schedule needs a limit, a fee and the agent's commission" {
   expect complaint("").starts_with("there's no limit")
   expect complaint("limit: 5\nminimum: 6") == "the minimum is above the limit"

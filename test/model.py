@@ -110,7 +110,8 @@ def write_schedule(rng, minimum, limit, charges):
         title, payer = charge["title"], charge["payer"]
         lines += rng.choice([[], [""], ["# cost unused: 9"]])
         names_payer = payer != "company" or (title != "fee" and rng.randrange(4) == 0)
-        lines.append(f"{title} paid by {payer}" if names_payer else title)
+        quoted = re.sub(r"\d+", r'"\g<0>"', title)
+        lines.append(f"{quoted} paid by {payer}" if names_payer else quoted)
         charge["line"], charge["band lines"] = len(lines), []
         for first, last, text, _ in charge["bands"]:
             if (first, last) == (1, LARGEST) and not charge["band lines"]:
