@@ -96,6 +96,14 @@ test "a payer that's miswritten isn't taken for part of a name, which would bill
     == `line 1: write the payer just as in "cost cash handling paid by agent"`
 }
 
+test "a name that mentions the agent or the supervisor has to say who pays" {
+  title = each("cost cash payed by agent", "cost cash (Supervisor)", "tax agents' levy")
+  plain = "limit: 5\nfee: 1\ncommission agent: 0\n{title}"
+  expect complaint("{plain}: 1")
+    == `line 4: this name mentions the agent or the supervisor, so say who pays, as in "paid by company"`
+  expect complaint("{plain} paid by company: 1") == "accepted"
+}
+
 expect complaint("limit: 5\nfee: 1\ncommission agent: 0\ncost prepaid by card: 1") == "accepted"
 
 // All that a schedule's figures can set, or none if it's refused.
