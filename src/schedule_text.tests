@@ -104,6 +104,28 @@ test "a name that mentions the agent or the supervisor has to say who pays" {
   expect complaint("{plain} paid by company: 1") == "accepted"
 }
 
+fn expect_paid_or_refused(words: Str, payer: Party) {
+  parsed = read("limit: 5\nfee: 1\ncommission agent: 0\ncost cash{words}: 1") catch _ { return }
+  expect parsed.charges.all(charge => charge.kind is not :cost or charge.payer == payer)
+}
+
+test "no slip of a key moves a cost to another payer" (payer: Party, key: Char) {
+  words = " paid by {payer.name}"
+  for at in 0..words.size {
+    expect_paid_or_refused("{words[..at]}{words[at + 1..]}", payer)
+    expect_paid_or_refused("{words[..at]}{key}{words[at + 1..]}", payer)
+    expect_paid_or_refused("{words[..at]}{key}{words[at..]}", payer)
+  }
+}
+
+type Wording = Text where not it.has(':')  // A colon would end the heading.
+
+test "no other wording moves a cost to another payer" (payer: Party, lead: Wording) {
+  name = each(payer.name, payer.name.upper_ascii())
+  tail = each("", ")", "s", " pays")
+  expect_paid_or_refused("{lead}{name}{tail}", payer)
+}
+
 expect complaint("limit: 5\nfee: 1\ncommission agent: 0\ncost prepaid by card: 1") == "accepted"
 
 // All that a schedule's figures can set, or none if it's refused.
