@@ -58,7 +58,8 @@ The company pays for everything out of the fee, unless a cost or a commission sa
 or `paid by supervisor`. In a report, "agent" and "supervisor" are what they keep after that.
 
 A name that has a digit goes in quotes, as in `cost "3G data": 2`, so that a band or a cap can't be
-mistaken for part of it.
+mistaken for part of it. A tax or a cost whose name mentions the agent or the supervisor has to say
+who pays, as in `cost agent training paid by company: 1`.
 
 The fee and every charge have either one formula, or bands on the lines below. A band includes both
 of its ends. **Bands that overlap or leave a gap stop the audit,** so write `0` where nothing is due.

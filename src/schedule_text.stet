@@ -78,6 +78,11 @@ fn read_heading(label: Str) -> Heading {
     mistake(`write the payer just as in "cost cash handling paid by agent"`)
   }
 
+  // However a payer is worded, the company isn't assumed to pay where another party is named.
+  if paid_by is none and kind is some(:tax | :cost) and mentions_other_party(title) {
+    mistake(`the name mentions an agent or a supervisor, so add "paid by" and who pays`)
+  }
+
   name = paid_by else return Heading { kind, title }
   payer = Party.from_name(name) else mistake("\"{name}\" isn't company, agent or supervisor")
   if kind is some(known) and schedule.may_pay(known, payer) {
@@ -108,6 +113,10 @@ fn mentions_payer(title: Str) -> Bool {
   letters = title.lower_ascii().bytes.map(byte => if byte.is_letter() { byte } else { ' ' })
   words = letters.words().list()
   any at in 1..words.size { words[at - 1] == "paid" and words[at] == "by" }
+}
+
+fn mentions_other_party(title: Str) -> Bool {
+  Party.all.any(party => party is not :company and title.lower_ascii().contains(party.name))
 }
 
 fn Draft.add_section(edit self, heading: Heading, line: Int) {

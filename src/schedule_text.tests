@@ -100,7 +100,7 @@ test "a name that mentions the agent or the supervisor has to say who pays" {
   title = each("cost cash payed by agent", "cost cash (Supervisor)", "tax agents' levy")
   plain = "limit: 5\nfee: 1\ncommission agent: 0\n{title}"
   expect complaint("{plain}: 1")
-    == `line 4: this name mentions the agent or the supervisor, so say who pays, as in "paid by company"`
+    == `line 4: the name mentions an agent or a supervisor, so add "paid by" and who pays`
   expect complaint("{plain} paid by company: 1") == "accepted"
 }
 
