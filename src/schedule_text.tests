@@ -165,6 +165,11 @@ test "a name in quotes may have digits" {
   expect parsed.charges.any(charge => charge.title == "cost 9mobile SMS" and charge.payer is :agent)
 }
 
+test "a comment can't hide a charge that an editor shows on the next line" {
+  expect complaint("limit: 5\nfee: 1\ncommission agent: 0\n# The levy\rcost levy: 50\n")
+    == "line 4: this holds an unusual line break: save the file with LF or CR LF line endings"
+}
+
 test "a schedule needs a limit, a fee and the agent's commission" {
   expect complaint("").starts_with("there's no limit")
   expect complaint("limit: 5\nminimum: 6") == "the minimum is above the limit"
