@@ -170,6 +170,17 @@ test "a comment can't hide a charge that an editor shows on the next line" {
     == "line 4: this holds an unusual line break: save the file with LF or CR LF line endings"
 }
 
+test "no line is lost, whatever ends the one before it" {
+  lines = ["limit: 9", "minimum: 2", "fee: 5", "tax", "from 1: 1", "cost: 2", "commission agent: 3"]
+  comment = each("", " # Why")
+
+  // These are all the line breaks that Unicode has.
+  ending = each("\n", "\r\n", "\r", "\u{b}", "\u{c}", "\u{85}", "\u{2028}", "\u{2029}")
+  at = each(1..lines.size)
+  terms = terms_of(lines[..at].join("\n") + comment + ending + lines[at..].join("\n"))
+  expect terms == terms_of(lines.join("\n")) or (terms is none and not ending.has('\n'))
+}
+
 test "a schedule needs a limit, a fee and the agent's commission" {
   expect complaint("").starts_with("there's no limit")
   expect complaint("limit: 5\nminimum: 6") == "the minimum is above the limit"
