@@ -1,4 +1,5 @@
 // Reads a schedule file, whose format README.md describes.
+import unicode
 import ./formula { Base }
 import ./formula_text { Mistake, mistake }
 import ./money { Amount, show_amount }
@@ -22,15 +23,24 @@ fn Heading.allows(self, base: Base) -> Bool {
 pub fn read(text: Str) -> Schedule fails Mistake {
   var draft = Draft {}
   for index, line in text.lines() {
-    content = line.cut('#').0.words().list().join(" ")
-    if content.is_empty() { continue }
-    draft.add_line(content, index + 1) catch e { mistake("line {index + 1}: {e.message}") }
+    draft.add_line(line, index + 1) catch e { mistake("line {index + 1}: {e.message}") }
   }
 
   draft.finish()
 }
 
-fn Draft.add_line(edit self, content: Str, line: Int) {
+// Editors differ on whether these end a line, so it's unclear where a comment before one ends.
+fn is_unusual_break(character: Char) -> Bool {
+  character is '\r' | '\u{b}' | '\u{c}' | '\u{85}' | '\u{2028}' | '\u{2029}'
+}
+
+fn Draft.add_line(edit self, text: Str, line: Int) {
+  if unicode.trim(text).chars.any(is_unusual_break) {
+    mistake("this holds an unusual line break: save the file with LF or CR LF line endings")
+  }
+
+  content = text.cut('#').0.words().list().join(" ")
+  if content.is_empty() { return }
   (label, after) = content.cut(':')
   value = (after else "").trim()
   match label.words().list() {

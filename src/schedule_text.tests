@@ -170,6 +170,10 @@ test "a comment can't hide a charge that an editor shows on the next line" {
     == "line 4: this holds an unusual line break: save the file with LF or CR LF line endings"
 }
 
+test "a stray CR that has nothing after it does no harm" {
+  expect complaint(sample.replace("\n", "\r\r\n") + "\r") == "accepted"
+}
+
 test "no line is lost, whatever ends the one before it" {
   lines = ["limit: 9", "minimum: 2", "fee: 5", "tax", "from 1: 1", "cost: 2", "commission agent: 3"]
   comment = each("", " # Why")
