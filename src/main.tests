@@ -128,3 +128,11 @@ test "--gain says how much a split may gain" with scenarios {
     expect got.stdout.contains("₦2 to ₦9: ₦2 as ₦1 + ₦1 earns an extra ₦2.00\n") == (exit_code == 1)
   })
 }
+
+test "a tolerance is written like any other sum" with scenarios {
+  option = each("--jump", "--gain")
+  (sum, exit_code) = each(("1.000", 2), ("1,000", 0), ("₦5", 0))
+  run_on("limit: 9\nfee: 5\ncommission agent: 0", "check prices {option} {sum}", got => {
+    expect Int(got.exit_code) == exit_code
+  })
+}

@@ -16,6 +16,11 @@ test "a comma after a leading zero is a mistyped decimal point, and doesn't mark
   expect read_percent("0,075%") is none
 }
 
+test "a point before three digits is a mistyped comma, and doesn't mark kobo" {
+  expect read_price(each("1.500", "₦1.000")) is none
+  expect read_amount("100.000") is none
+}
+
 test "each kind of number is refused outside its range" {
   expect read_price("1,000,000,000") is not none
   expect read_price(each("1,000,000,000.01", "99999999999999999999")) is none
