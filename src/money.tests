@@ -32,3 +32,12 @@ test "what is shown reads back" (price: Price, amount: Amount) {
   expect read_price(show(price)) == price
   expect read_amount(show_amount(amount)) == amount
 }
+
+test "mixing up a comma and a point never gives another sum" (price: Price, amount: Amount) {
+  text = if each(true, false) { show(price) } else { show_amount(amount) }
+  for at, byte in text.bytes {
+    if byte is not ',' | '.' { continue }
+    slip = read_price("{text[..at]}{if byte == ',' { "." } else { "," }}{text[at + 1..]}")
+    expect slip is none or slip == read_price(text)
+  }
+}
