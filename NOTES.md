@@ -35,8 +35,9 @@
   be above its cap.
 - A charge's name can't hold the words "paid by", in any case or punctuation, since that's likely to
   be a miswritten payer.
-- A schedule is UTF-8 text with its keywords in lower case. Its sums may have a ₦ and commas between
-  thousands, but those in `--jump` and `--gain` may not. A figure with commas can't begin with 0.
+- A schedule is UTF-8 text with its keywords in lower case. Its sums, and those on the command line,
+  may have a ₦, commas between thousands and at most two decimal places. A figure with commas can't
+  begin with 0.
 - So that the arithmetic is exact in 64 bits, no figure is above ₦1,000,000,000, and a percentage is
   at most 100% with four decimal places. The audit takes about 24 bytes for each amount, so memory
   may run out before the limit gets that high.

@@ -14,9 +14,23 @@ type Command =
   | explain(schedule: cli.File, amount: Text)  // show where the fee on one amount goes
 
 data Check {
-  all: Bool,                         // list every range, and not just the worst few
-  jump: Price = audit.default_jump,  // report a change of more than this for one more naira
-  gain: Price = 0,                   // report a split that gains more than this
+  all: Bool,                            // list every range, and not just the worst few
+  jump: Sum = Sum(audit.default_jump),  // report a change of more than this for one more naira
+  gain: Sum = Sum(0),                   // report a split that gains more than this
+}
+
+// A sum on the command line, which is written as in a schedule.
+data Sum { price: Price }
+
+fn Sum.new(price: Price) -> Sum { Sum { price } }
+
+Sum is Shown {
+  fn text(self) -> Text { money.show(@price) }
+}
+
+Sum is FromText {
+  misfit = "must be a sum from 0 to 1,000,000,000 naira, such as 50 or 1,250.75"
+  fn read(text: Str) -> Sum? { Sum(try money.read_price(text)) }
 }
 
 Command is cli.Cli
@@ -35,10 +49,10 @@ fn load(file: cli.File) -> Schedule {
 
 fn check(prices: Schedule, options: Check) -> Outcome {
   // A schedule passes just when it has no loss, and no jump or split beyond what the options allow.
-  spec allowed = audit.Tolerances { jump: options.jump, gain: options.gain }
+  spec allowed = audit.Tolerances { jump: options.jump.price, gain: options.gain.price }
   claim result.exit_code == if audit.is_sound(prices, allowed) { 0 } else { 1 }
 
-  tolerances = audit.Tolerances { jump: options.jump, gain: options.gain }
+  tolerances = audit.Tolerances { jump: options.jump.price, gain: options.gain.price }
   found = audit.examine(prices, tolerances)
   Outcome {
     output: report.findings(prices, found, tolerances, options.all),

@@ -35,8 +35,9 @@ fn is_digits(text: Str) -> Bool {
   not text.is_empty() and text.bytes.all(byte => byte.is_digit())
 }
 
-// Reads 1500, 1,500.50 or ₦1,500. A fraction of a kobo is refused, and not rounded.
+// Reads 1500, 1,500.50 or ₦1,500. A third decimal place is refused, so that 1.500 isn't ₦1.50.
 pub fn read_price(text: Str) -> Price? {
+  if text.cut('.').1 is some(kobo) and kobo.size > 2 { return none }
   Price.of(try Money.read(try without_commas(text.trim_prefix("₦"))))
 }
 
