@@ -69,6 +69,11 @@ test "a line that makes no sense is refused by its number" {
     == "line 1: commission agent can't be paid by the agent"
 }
 
+test "a charge isn't counted twice because its name was typed in two ways" {
+  name = each("Café levy", "CAFÉ LEVY", "cafe\u{301} levy", "café\u{a0}levy", `" café levy"`)
+  expect complaint("cost café levy: 1\ncost {name}: 1").ends_with(" is already on line 1")
+}
+
 test "only the company pays a tax, and nobody pays their own commission" {
   (title, payers) = each(
     ("tax VAT", "company"),
