@@ -31,8 +31,8 @@
 - Each tax that's `included in fee` is worked out as if it were the only one.
 - Bands may go below the minimum or above the limit, but may not overlap or leave a gap between them
   there either.
-- Only a schedule's first mistake is reported. Two charges can't have the same name, and a min can't
-  be above its cap.
+- Only a schedule's first mistake is reported. Two charges can't have the same name, whatever its
+  case or spacing, and a min can't be above its cap.
 - A charge's name can't hold the words "paid by", in any case or punctuation, since that's likely to
   be a miswritten payer.
 - A schedule is UTF-8 text with its keywords in lower case. Its sums, and those on the command line,

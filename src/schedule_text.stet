@@ -19,6 +19,9 @@ fn Heading.allows(self, base: Base) -> Bool {
   if @kind is some(kind) { schedule.can_use(kind, base) } else { base is :amount }
 }
 
+// Titles that differ only in case, spacing or how an accent was typed are the same.
+fn Heading.key(self) -> Text { unicode.name_key(unicode.words(@title).join(" ")) }
+
 // Fails with the first mistake.
 pub fn read(text: Str) -> Schedule fails Mistake {
   var draft = Draft {}
@@ -130,7 +133,8 @@ fn mentions_other_party(title: Str) -> Bool {
 }
 
 fn Draft.add_section(edit self, heading: Heading, line: Int) {
-  if @sections.first_where(section => section.heading.title == heading.title) is some(earlier) {
+  key = heading.key()
+  if @sections.first_where(section => section.heading.key() == key) is some(earlier) {
     mistake("{heading.title} is already on line {earlier.line}")
   }
 
