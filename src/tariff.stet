@@ -30,6 +30,7 @@ spec fn is_real(flaw: Flaw, bands: [Band], minimum: Int, limit: Int) -> Bool {
         >= 2
       and bands.any(band => band.line == line and band.first <= amount <= band.last)
       and bands.any(band => band.line == other_line and band.first <= amount <= band.last)
+      and (line != other_line or bands.count(band => band.line == line) >= 2)
     :gap(first, last) => first <= last
       and bands.all(band => band.last < first or last < band.first)
       and needs_band(first, bands, minimum, limit)
