@@ -7,7 +7,15 @@
 - SPEC.md doesn't say how an agent or a supervisor comes to lose money. Here a cost or a commission
   can be paid by either of them, and they lose when they pay out more than they get.
 - SPEC.md doesn't say how large a "sudden" jump is. Here it's a change of more than ₦5 for one more
-  naira withdrawn, and staff can choose another size.
+  naira withdrawn, and staff can choose another size. So a fee that doubles from ₦5 to ₦10 isn't
+  reported. Should it be, or should every change at a band's edge?
+- Can two taxes both be `included in fee`? Each is worked out as if it were the only one, so 7.5%
+  and 5% of a ₦100 fee come to ₦6.98 and ₦4.76. If both are due on the same untaxed price, they
+  should be ₦6.67 and ₦4.44, and the audit can warn of a loss that isn't there.
+- `minimum:` is the smallest withdrawal wherever it's written, even indented under a charge, where
+  staff may mean that charge's `min`. Should it be refused there?
+- How high a limit is needed? Any up to ₦1,000,000,000 is accepted, but with some ordinary rates
+  ₦2,000,000 takes minutes, and memory may run out long before a billion.
 
 ## Rules that must always hold
 1. Each fee equals its tax, costs, commissions and remaining margin, to the kobo. Every charge that
@@ -28,17 +36,17 @@
   is shown.
 - Breaking even isn't a loss.
 - A percentage of a figure that's below zero is zero, so nobody pays back a share of a loss.
-- Each tax that's `included in fee` is worked out as if it were the only one.
 - Bands may go below the minimum or above the limit, but may not overlap or leave a gap between them
   there either.
 - Only a schedule's first mistake is reported. Two charges can't have the same name, whatever its
   case or spacing, and a min can't be above its cap.
 - A charge's name can't hold the words "paid by", in any case or punctuation, since that's likely to
-  be a miswritten payer.
+  be a miswritten payer. Nor can it hold `:` or `#`, even in quotes.
+- Lines end with LF or CR LF. Any other line break with text on both sides is refused, even in a
+  comment.
 - A schedule is UTF-8 text with its keywords in lower case. Its sums, and those on the command line,
   may have a ₦, commas between thousands and at most two decimal places. A figure with commas can't
   begin with 0.
 - So that the arithmetic is exact in 64 bits, no figure is above ₦1,000,000,000, and a percentage is
-  at most 100% with four decimal places. The audit takes about 24 bytes for each amount, so memory
-  may run out before the limit gets that high.
+  at most 100% with four decimal places.
 - `explain` refuses an amount that's below the minimum or above the limit.

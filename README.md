@@ -31,11 +31,12 @@ That's from [this report](examples/withdrawals.report) on [this schedule](exampl
 | `--gain NAIRA` | Report only splits that gain more than this. It's 0, so even a kobo from rounding shows. |
 
 The exit code is 0 for no warnings, 1 for warnings, 2 if the schedule or the command was refused,
-and 3 if the output couldn't be written.
+and 3 if the report couldn't be written. A closed pipe, as with `| head`, ends it quietly with 141.
 
-On four cores, a limit of ₦1,000,000 usually takes 1 to 4 seconds, and ₦10,000,000 about 20 seconds
-and 230 MB. Many uncapped rates with four decimal places are much slower: 80 seconds at ₦1,000,000,
-growing with up to the square of the limit.
+On four cores, a limit of ₦100,000 takes under a second. Above that the time depends on the rates,
+and can grow with the square of the limit. At ₦1,000,000, simple ones take 1 to 4 seconds. A few
+uncapped ones such as 0.75%, 0.33% and 33% take 20 to 40 seconds, and rates with four decimal places
+80 seconds. A limit of ₦10,000,000 takes 230 to 500 MB, and `--all` can take several times that.
 
 ## Writing a schedule
 
@@ -105,7 +106,8 @@ finishes.
 Only tested:
 
 - Reading the command line and the schedule: that each line becomes the band, formula and payer that
-  it says, that no line is dropped, and that the lowest overlap or gap is the one that's reported.
+  it says, that no line is dropped and no figure ignored, and that a charge's lowest overlap or gap
+  is the one that's reported.
 - All that's printed: the words and figures of the report, of `explain` and of refusals, which
   ranges and counts go under which heading, and that the brief report keeps five.
 - That the program exits with its verdict, and exit codes 2 and 3.

@@ -121,7 +121,7 @@ fn read_title(written: Str) -> Text {
   written
 }
 
-// A name can be anything, so a miswritten "paid by" would pass for one, and the company would pay.
+// A miswritten "paid by" would pass for part of a name, even if what follows it is no known party.
 fn mentions_payer(title: Str) -> Bool {
   letters = title.lower_ascii().bytes.map(byte => if byte.is_letter() { byte } else { ' ' })
   words = letters.words().list()
