@@ -86,6 +86,54 @@ test "bands that are written beside a charge's name don't get past the audit" wi
   })
 }
 
+test "a minimum or a limit below the fee or a charge is refused" with scenarios {
+  (prices, line, name) = each(
+    (
+      "limit: 5,000\nfee: 2% of amount\ncost switch: 0.5% of amount\n  minimum: 20\n"
+        + "commission agent: 50% of fee\n",
+      4,
+      "minimum",
+    ),
+    (
+      "fee\n  up to 5,000: 100\n  from 5,001: 2% of amount\n  limit: 2,500\n"
+        + "cost switch: 1.5% of amount\ncommission agent: 50% of fee\n",
+      4,
+      "limit",
+    ),
+    ("limit: 5,000\nfee: 100\ncommission agent: 50\n\nminimum: 100\n", 5, "minimum"),
+    ("limit: 5,000\nfee: 2% of amount\n  limit: 50\ncommission agent: 0\n", 3, "limit"),
+    ("limit: 5,000\ncost switch\n  minimum: 0.50\n", 3, "minimum"),
+  )
+
+  run_on(prices, each("check prices", "explain prices 100"), got => {
+    expect got == refused(
+      "prices: line {line}: the {name} has to come before the fee and every charge, "
+        + `so move it to the top. A charge's own bounds are written "min" and "cap"`
+    )
+  })
+}
+
+test "the minimum and the limit may come in either order, and be indented" with scenarios {
+  top = each("  limit: 5,000\nminimum: 100", "  minimum: 100\nlimit: 5,000")
+  prices = """
+    # Proposed prices
+
+    {top}
+    fee: 2% of amount
+    cost switch: 0.5% of amount, min 20
+    commission agent: 50% of fee
+    """
+  stdout = """
+    Withdrawing ₦1,000
+      fee               ₦20.00  paid by the customer
+      cost switch       ₦20.00  paid by the company
+      commission agent  ₦10.00  paid by the company
+      fee ₦20.00 = tax ₦0.00 + costs ₦20.00 + agent ₦10.00 + supervisor ₦0.00 + margin -₦10.00
+
+    """
+  run_on(prices, "explain prices 1,000", got => { expect got == CommandResult { stdout } })
+}
+
 // Each ₦10 has a range of losses, and the last range is the worst.
 const seven_losses = """
   limit: 69
