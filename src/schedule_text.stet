@@ -13,7 +13,13 @@ type Heading { kind: Kind?, title: Text, payer: Party = :company }
 type Section { heading: Heading, line: Int, bands: List<Band> = [] }
   claim every band in @bands { @heading.allows(band.formula.base) }
 
-data Draft { minimum: Amount? = none, limit: Amount? = none, sections: List<Section> = [] }
+type Draft { minimum: Amount? = none, limit: Amount? = none, sections: List<Section> = [] }
+  // Nothing that's read after the fee or a charge changes which amounts are examined.
+  claim every method {
+    if not (old @sections).is_empty() {
+      not @sections.is_empty() and @minimum == old @minimum and @limit == old @limit
+    }
+  }
 
 fn Heading.allows(self, base: Base) -> Bool {
   if @kind is some(kind) { schedule.can_use(kind, base) } else { base is :amount }
@@ -153,6 +159,10 @@ fn Draft.add_band(edit self, first: Amount, last: Amount, text: Str, line: Int) 
 }
 
 fn Draft.finish(self) -> Schedule {
+  claim if succeeds {
+    result.minimum == (@minimum else 1) and result.limit == @limit
+  }
+
   limit = @limit else mistake("there's no limit: add a line such as \"limit: 100,000\"")
   minimum = @minimum else 1
   if minimum > limit { mistake("the minimum is above the limit") }

@@ -165,6 +165,19 @@ test "no figure is ignored, wherever it's written" (one: Amount, other: Amount) 
   }
 }
 
+test "no line below the fee or a charge changes which amounts are examined" (amount: Amount) {
+  (top, examined) = each(("", none), ("limit: 9", (1, 9)), ("minimum: 2\nlimit: 9", (2, 9)))
+  label = each("minimum", "limit", "min", "cap", "from 1", "tax")
+  indent = each("", "  ", "\n# Amounts\n")
+  lines = ["cost switch", "  from 1: 2", "fee", "  from 1: 5", "commission agent: 3"]
+  for at in 1..=lines.size {
+    above = lines[..at].join("\n")
+    below = lines[at..].join("\n")
+    parsed = read("{top}\n{above}\n{indent}{label}: {amount}\n{below}") catch _ { continue }
+    expect (parsed.minimum, parsed.limit) == examined
+  }
+}
+
 test "a name in quotes may have digits" {
   parsed = read(sample + "\ncost \"9mobile SMS\" paid by agent: 4")
   expect parsed.charges.any(charge => charge.title == "cost 9mobile SMS" and charge.payer is :agent)
