@@ -12,8 +12,6 @@
 - Can two taxes both be `included in fee`? Each is worked out as if it were the only one, so 7.5%
   and 5% of a ₦100 fee come to ₦6.98 and ₦4.76. If both are due on the same untaxed price, they
   should be ₦6.67 and ₦4.44, and the audit can warn of a loss that isn't there.
-- `minimum:` is the smallest withdrawal wherever it's written, even indented under a charge, where
-  staff may mean that charge's `min`. Should it be refused there?
 - How high a limit is needed? Any up to ₦1,000,000,000 is accepted, but with some ordinary rates
   ₦2,000,000 takes minutes, and memory may run out long before a billion.
 
@@ -25,6 +23,7 @@
 3. No amount up to the limit is passed over: every loss, jump and worthwhile split is found.
 4. Overlapping or missing bands stop the audit, and the message names an amount that shows why.
 5. A charge is rounded once, in the way that staff asked for, and is never above its cap.
+6. A line that's written below the fee or a charge never changes which amounts are examined.
 
 ## Other rules
 - Both withdrawals in a split are whole naira and at least the minimum. Splits into three or more

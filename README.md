@@ -58,6 +58,9 @@ A schedule needs `limit`, `fee` and `commission agent`, and may have any number 
 The company pays for everything out of the fee, unless a cost or a commission says `paid by agent`
 or `paid by supervisor`. In a report, "agent" and "supervisor" are what they keep after that.
 
+`minimum` and `limit` come before the fee and every charge, in either order. Either one on a later
+line is refused, indented or not. A charge's own bounds are written `min` and `cap`, in its formula.
+
 A name that has a digit goes in quotes, as in `cost "3G data": 2`, so that a band or a cap can't be
 mistaken for part of it. A tax or a cost whose name mentions the agent or the supervisor has to say
 who pays, as in `cost agent training paid by company: 1`.

@@ -53,6 +53,10 @@ fn Draft.add_line(edit self, text: Str, line: Int) {
   (label, after) = content.cut(':')
   value = (after else "").trim()
   match label.words().list() {
+    [name] if name is "minimum" | "limit" and not @sections.is_empty() => mistake(
+      "the {name} has to come before the fee and every charge, so move it to the top. "
+        + `A charge's own bounds are written "min" and "cap"`
+    )
     ["minimum"] => set_once(edit @minimum, "minimum", value)
     ["limit"] => set_once(edit @limit, "limit", value)
     ["up", "to", last] => @add_band(1, read_amount(last), value, line)

@@ -14,7 +14,7 @@ const sample = """
   tax VAT: 10% of fee
   """
 
-test "a schedule is priced as it's written, whatever the order of its lines" {
+test "a schedule is priced as it's written, whatever the order of its charges and bands" {
   parsed = read(each(sample, "\u{feff}" + sample.replace("\n", "\r\n").replace("  ", "\t")))
   expect parsed.minimum == 100 and parsed.limit == 50_000
   expect [5000, 5001, 20_000, 50_000].map(amount => parsed.price(amount).fee) == [80, 100, 210, 400]
