@@ -44,23 +44,23 @@ test "a missing file is refused" with scenarios {
   })
 }
 
+const no_warnings = """
+  Losses for the company: none
+
+  Losses for the agent: none
+
+  Losses for the supervisor: none
+
+  Jumps of more than ₦5.00 for one more naira: none
+
+  Splits that cost the customer less: none
+
+  Splits that earn the agent more: none
+
+  """
+
 test "check passes a sound schedule" with scenarios {
-  stdout = """
-    Examined every whole-naira amount from ₦1 to ₦1,000.
-
-    Losses for the company: none
-
-    Losses for the agent: none
-
-    Losses for the supervisor: none
-
-    Jumps of more than ₦5.00 for one more naira: none
-
-    Splits that cost the customer less: none
-
-    Splits that earn the agent more: none
-
-    """
+  stdout = "Examined every whole-naira amount from ₦1 to ₦1,000.\n\n{no_warnings}"
   run_on("limit: 1,000\nfee: 1% of amount\ncommission agent: 0", "check prices", got => {
     expect got == CommandResult { stdout }
   })
@@ -183,4 +183,75 @@ test "a tolerance is written like any other sum" with scenarios {
   run_on("limit: 9\nfee: 5\ncommission agent: 0", "check prices {option} {sum}", got => {
     expect Int(got.exit_code) == exit_code
   })
+}
+
+const two_included_taxes = """
+  minimum: 100
+  limit: 150
+  fee: 100
+  tax VAT: 7.5% included in fee
+  tax state levy: 5% included in fee
+  cost switch: 28.50
+  commission agent: 60
+  """
+
+test "two taxes that are included in a fee are due on the same untaxed price" with scenarios {
+  stdout = """
+    Withdrawing ₦100
+      fee               ₦100.00  paid by the customer
+      tax VAT             ₦6.67  paid by the company
+      tax state levy      ₦4.44  paid by the company
+      cost switch        ₦28.50  paid by the company
+      commission agent   ₦60.00  paid by the company
+      fee ₦100.00 = tax ₦11.11 + costs ₦28.50 + agent ₦60.00 + supervisor ₦0.00 + margin ₦0.39
+
+    """
+  run_on(two_included_taxes, "explain prices 100", got => {
+    expect got == CommandResult { stdout }
+  })
+}
+
+test "two included taxes don't bring a warning of a loss that isn't there" with scenarios {
+  stdout = "Examined every whole-naira amount from ₦100 to ₦150.\n\n{no_warnings}"
+  run_on(two_included_taxes, "check prices", got => { expect got == CommandResult { stdout } })
+}
+
+const banded_levy = """
+  minimum: 100
+  limit: 20,000
+  fee: 225
+  tax VAT: 7.5% included in fee
+  tax state levy
+    up to 9,999: 0
+    from 10,000: 5% included in fee, cap 8
+  tax duty: 2% of fee
+  commission agent: 50% of net fee
+  """
+
+test "a tax leaves the others alone where its band isn't included in the fee" with scenarios {
+  stdout = """
+    Withdrawing ₦9,999
+      fee               ₦225.00  paid by the customer
+      tax VAT            ₦15.70  paid by the company
+      tax state levy      ₦0.00  paid by the company
+      tax duty            ₦4.50  paid by the company
+      commission agent  ₦102.40  paid by the company
+      fee ₦225.00 = tax ₦20.20 + costs ₦0.00 + agent ₦102.40 + supervisor ₦0.00 + margin ₦102.40
+
+    """
+  run_on(banded_levy, "explain prices 9,999", got => { expect got == CommandResult { stdout } })
+}
+
+test "an included tax's whole rate counts, even where it's capped" with scenarios {
+  stdout = """
+    Withdrawing ₦10,000
+      fee               ₦225.00  paid by the customer
+      tax VAT            ₦15.00  paid by the company
+      tax state levy      ₦8.00  paid by the company
+      tax duty            ₦4.50  paid by the company
+      commission agent   ₦98.75  paid by the company
+      fee ₦225.00 = tax ₦27.50 + costs ₦0.00 + agent ₦98.75 + supervisor ₦0.00 + margin ₦98.75
+
+    """
+  run_on(banded_levy, "explain prices 10,000", got => { expect got == CommandResult { stdout } })
 }
