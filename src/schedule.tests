@@ -36,6 +36,30 @@ test "each percentage is taken of the figure that it names" {
   }
 }
 
+type TaxBase = Base where it is :amount | :fee | :included_in_fee
+
+// This goes the other way from the code: it starts from an untaxed price, and adds the taxes on.
+test "included taxes are all due on one untaxed price" (drawn: [(Formula, TaxBase)], size: u8) {
+  taxes = each(drawn, drawn.reversed()).map(((formula, base)) => Formula { ..formula, base })
+
+  // Any percentage of a multiple of ₦10,000 is a whole number of kobo.
+  untaxed = Money(10_000 * Int(size))
+  var fee = untaxed
+  for tax in taxes {
+    if tax.base is :included_in_fee { fee += Formula { rate: tax.rate }.apply(untaxed) }
+  }
+
+  charges = taxes.map(tax => charge_of(:tax, tax))
+  var sums = List<Money>()
+  _ = Schedule(1, 100_000, everywhere(Formula { flat: fee }), charges)
+    .itemize(5000, (_, sum) => sums.push(sum))
+  expect sums == taxes.map(tax => match tax.base {
+    :included_in_fee => Formula { ..tax, base: :amount }.apply(untaxed)
+    :fee => tax.apply(fee)
+    else => tax.apply(5000)
+  })
+}
+
 test "both commissions share the same net fee, which leaves out the agent's own costs" {
   schedule = with_fee_of_100([
     charge_of(:cost, Formula { flat: 20 }),

@@ -44,7 +44,8 @@ def spell(rng, figure):
 
 
 def random_formula(rng, kind, scale):
-    """Returns a formula's text, and a function that works it out from the figures so far."""
+    """Returns a formula's text, its share that's included in the fee, and a function that works it
+    out from the figures so far."""
     flat = Decimal(rng.choice(["0", "0", "0.35", "2", "6"])) * scale
     rate = rng.choice(["0", "0.0001", "1.5", "7.5", "10", "33.3333", "50", "100"])
     base = rng.choice(BASES[kind])
@@ -54,8 +55,7 @@ def random_formula(rng, kind, scale):
     cap = rng.choice([3 * scale, Decimal("12.34") * scale, None])
 
     share = Fraction(rate) / 100
-    if base == "included in fee":
-        share /= 1 + share
+    included = share if base == "included in fee" else 0
 
     def work_out(figures):
         exact = Fraction(flat) + share * max(figures[base], 0)
@@ -74,7 +74,7 @@ def random_formula(rng, kind, scale):
         (f"min {spell(rng, least)}", least != 0),
         *([] if cap is None else [(f"cap {spell(rng, cap)}", True)]),
     )
-    return ", ".join([rng.choice([" + ", "+"]).join(terms), *clauses]), work_out
+    return ", ".join([rng.choice([" + ", "+"]).join(terms), *clauses]), included, work_out
 
 
 def random_charge(rng, title, kind, payer, minimum, limit, scale):
@@ -91,7 +91,7 @@ def random_charge(rng, title, kind, payer, minimum, limit, scale):
 
 def random_charges(rng, minimum, limit, scale):
     headings = [("fee", "fee", "company")]
-    headings += [(f"tax {n}", "tax", "company") for n in range(rng.randrange(3))]
+    headings += [(f"tax {n}", "tax", "company") for n in range(rng.randrange(5))]
     headings += [(f"cost {n}", "cost", rng.choice(PARTIES)) for n in range(rng.randrange(3))]
     headings.append(("commission agent", "agent", rng.choice(["company", "supervisor"])))
     if rng.randrange(4):
@@ -104,7 +104,7 @@ def write_schedule(rng, minimum, limit, charges):
     """Saves the schedule, and notes in each charge the lines of its heading and its bands."""
     lines = [f"limit: {spell(rng, limit)}"]
     if minimum > 1 or rng.randrange(2):
-        lines.append(f"minimum: {spell(rng, minimum)}  # minimum: 9")
+        lines.insert(rng.randrange(2), f"minimum: {spell(rng, minimum)}  # minimum: 9")
 
     for charge in charges:
         title, payer = charge["title"], charge["payer"]
@@ -113,7 +113,7 @@ def write_schedule(rng, minimum, limit, charges):
         quoted = re.sub(r"\d+", r'"\g<0>"', title)
         lines.append(f"{quoted} paid by {payer}" if names_payer else quoted)
         charge["line"], charge["band lines"] = len(lines), []
-        for first, last, text, _ in charge["bands"]:
+        for first, last, text, *_ in charge["bands"]:
             if (first, last) == (1, LARGEST) and not charge["band lines"]:
                 lines[-1] += f": {text}"
             elif first == 1 and rng.randrange(3):
@@ -133,18 +133,25 @@ def price(charges, amount, on_charge=lambda charge, kobo: None):
     figures = {"of amount": amount}
     paid = dict.fromkeys(PARTIES, 0)
 
+    def formula(charge):
+        [found] = [rest for first, last, _, *rest in charge["bands"] if first <= amount <= last]
+        return found
+
     def total(kind):
         sums = 0
         for charge in (charge for charge in charges if charge["kind"] == kind):
-            [formula] = [f for first, last, _, f in charge["bands"] if first <= amount <= last]
-            due = formula(figures)
+            _, work_out = formula(charge)
+            due = work_out(figures)
             on_charge(charge, int(due * 100))
             sums += due
             if kind != "fee":
                 paid[charge["payer"]] += due
         return sums
 
-    fee = figures["of fee"] = figures["included in fee"] = total("fee")
+    fee = figures["of fee"] = total("fee")
+    included = [share for share, _ in map(formula, charges) if share]
+    tried["included taxes", len(included)] += 1
+    figures["included in fee"] = fee / (1 + sum(included))  # The untaxed price.
     tax = total("tax")
     figures["of fee after tax"] = fee - tax
     costs = total("cost")
@@ -407,10 +414,12 @@ for seed in range(224):
         raise
 
 # Each section should have had each shape, and each flaw been both within the limit and above it.
+# Some fees should have included several taxes.
 wanted = [
     *itertools.product(range(6), ["empty", "whole", "cut down"]),
     *itertools.product(["overlap", "gap"], [False, True]),
     "sound after damage",
+    *itertools.product(["included taxes"], range(4)),
 ]
 for case in wanted:
     assert tried[case], f"no schedule tried {case}"
