@@ -9,9 +9,6 @@
 - SPEC.md doesn't say how large a "sudden" jump is. Here it's a change of more than ₦5 for one more
   naira withdrawn, and staff can choose another size. So a fee that doubles from ₦5 to ₦10 isn't
   reported. Should it be, or should every change at a band's edge?
-- Can two taxes both be `included in fee`? Each is worked out as if it were the only one, so 7.5%
-  and 5% of a ₦100 fee come to ₦6.98 and ₦4.76. If both are due on the same untaxed price, they
-  should be ₦6.67 and ₦4.44, and the audit can warn of a loss that isn't there.
 - How high a limit is needed? Any up to ₦1,000,000,000 is accepted, but with some ordinary rates
   ₦2,000,000 takes minutes, and memory may run out long before a billion.
 
@@ -24,6 +21,7 @@
 4. Overlapping or missing bands stop the audit, and the message names an amount that shows why.
 5. A charge is rounded once, in the way that staff asked for, and is never above its cap.
 6. A line that's written below the fee or a charge never changes which amounts are examined.
+7. All the taxes included in one fee are worked out on the same untaxed price, whatever their order.
 
 ## Other rules
 - Both withdrawals in a split are whole naira and at least the minimum. Splits into three or more

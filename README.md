@@ -77,10 +77,15 @@ cap apply after that. "₦100 for each ₦5,000 or part of it" is `2% of amount,
 |-|-|-|
 | `of amount` | the withdrawal | anything |
 | `of fee` | all that the customer pays | taxes, costs, commissions |
-| `included in fee` | the fee without this tax, so 7.5% is 7.5/107.5 of the fee | taxes |
+| `included in fee` | the untaxed price, so 7.5% alone is 7.5/107.5 of the fee | taxes |
 | `of fee after tax` | the fee less all taxes | costs, commissions |
 | `of net fee` | the fee less all taxes and the costs that the company pays | commissions |
 | `of agent commission` | the agent's commission, before anything that the agent pays | the supervisor's commission |
+
+All the taxes that are `included in fee` on an amount are due on the same untaxed price. Each takes
+its own rate, over 100 plus the total of their rates, of the fee: 7.5% and 5% take 7.5/112.5 and
+5/112.5. Only rates enter that total, so one tax's flat part, rounding, min or cap never changes
+another tax. Taxes `of fee` or `of amount` stay out of it.
 
 ## What's proved, and what's tested
 

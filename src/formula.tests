@@ -1,7 +1,8 @@
 expect Formula { flat: 100 }.apply(5000) == 100
 expect Formula { flat: 10, rate: 1.5 }.apply(1001) == 25.02  // 25.015, and a half goes up.
-expect Formula { rate: 7.5, base: :included_in_fee }.apply(107.50) == 7.50
-expect Formula { rate: 7.5, base: :included_in_fee }.apply(100) == 6.98
+expect Formula { rate: 7.5, base: :included_in_fee }.apply(107.50, included: 7.5) == 7.50
+expect Formula { rate: 7.5, base: :included_in_fee }.apply(100, included: 7.5) == 6.98
+expect Formula { rate: 7.5, base: :included_in_fee }.apply(100, included: 12.5) == 6.67
 expect Formula { flat: 5, rate: 40 }.apply(-20) == 5
 
 test "₦100 for each ₦5,000 or part of it" {
@@ -28,8 +29,14 @@ test "the largest figures fit" {
     step: 1_000_000_000,
   }
 
-  expect formula.apply(6_000_000_000)
+  expect formula.apply(6_000_000_000, included: 100)
     == if formula.base is :included_in_fee { 4_000_000_000 } else { 7_000_000_000 }
+}
+
+test "the largest figures fit beside a thousand included taxes" {
+  (step, sum): (Step, Money) = each((0.01, 1_000_999_001), (1_000_000_000, 1_000_000_000))
+  formula = Formula { flat: 1_000_000_000, rate: 100, base: :included_in_fee, step }
+  expect formula.apply(1_000_000_000, included: 100_000) == sum
 }
 
 test "a percentage agrees with std's decimals" (base: Price, rate: Percent, rounding: Rounding) {

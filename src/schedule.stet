@@ -1,6 +1,6 @@
 // A fee schedule, and where the fee on one withdrawal goes.
 import ./formula { Base, due }
-import ./money { Amount, Money }
+import ./money { Amount, FourPlaces, Money }
 import ./tariff { Tariff }
 
 part proofs/schedule
@@ -100,21 +100,43 @@ fn Breakdown.pay(edit self, kind: Kind, payer: Party, sum: Money) {
   }
 }
 
-// All that a percentage can depend on. `amount` is in naira, and the rest are in kobo.
-spec data Figures { amount: Int, fee: Int, tax: Int, company_costs: Int, agent_commission: Int }
+// All that a percentage can depend on. `amount` is in naira, `included` is the total of the rates
+// that are included in the fee, in a Percent's units, and the rest are in kobo.
+spec data Figures {
+  amount: Int,
+  included: Int,
+  fee: Int,
+  tax: Int,
+  company_costs: Int,
+  agent_commission: Int,
+} where included >= 0
+
+// A rate counts only on the amounts whose band is included in the fee.
+spec fn rate_included(tariff: Tariff, amount: Int) -> Int {
+  claim result >= 0
+
+  band = tariff.bands.first_where(band => band.first <= amount <= band.last) else return 0
+  if band.formula.base is :included_in_fee { band.formula.rate.units } else { 0 }
+}
+
+spec fn total_included(charges: [Charge], amount: Int) -> Int {
+  charges.sum(charge => if charge.kind is :tax { rate_included(charge.tariff, amount) } else { 0 })
+}
 
 // What README.md says that the fee or a charge comes to.
 spec fn charged(tariff: Tariff, known: Figures) -> Int {
   claim result >= 0
 
   band = tariff.bands.first_where(band => band.first <= known.amount <= band.last) else return 0
-  due(band.formula, match band.formula.base {
+  base = match band.formula.base {
     :amount => 100 * known.amount
     :fee | :included_in_fee => known.fee
     :fee_after_tax => known.fee - known.tax
     :net_fee => known.fee - known.tax - known.company_costs
     :agent_commission => known.agent_commission
-  })
+  }
+
+  due(band.formula, base, known.included)
 }
 
 spec fn total_of(charges: [Charge], kind: Kind, known: Figures) -> Int {
@@ -147,7 +169,8 @@ spec fn company_costs(charges: [Charge], known: Figures) -> Int {
 spec fn figures(prices: Schedule, amount: Int) -> Figures {
   opaque
 
-  var known = Figures { amount, fee: 0, tax: 0, company_costs: 0, agent_commission: 0 }
+  included = total_included(prices.charges, amount)
+  var known = Figures { amount, included, fee: 0, tax: 0, company_costs: 0, agent_commission: 0 }
   known.fee = charged(prices.fee, known)
   known.tax = total_of(prices.charges, :tax, known)
   known.company_costs = company_costs(prices.charges, known)
@@ -166,6 +189,19 @@ spec fn Breakdown.accounts_for(self, charges: [Charge], known: Figures) -> Bool 
     and @margin.units == paid_to(charges, :company, known) - paid_by(charges, :company, known)
 }
 
+// The total of the rates of the taxes that are included in the fee on this amount.
+fn Schedule.included_rates(self, amount: Int) -> FourPlaces {
+  proved require @minimum <= amount <= @limit
+  claim result.units == total_included(@charges, amount)
+
+  var total: FourPlaces = 0
+  for charge in @charges {
+    if charge.kind is :tax { total += charge.tariff.formula_at(amount).included_rate() }
+  }
+
+  total
+}
+
 // Prices a withdrawal, and passes each charge to `on_charge` with what it comes to.
 pub fn Schedule.itemize(self, amount: Int, on_charge: fn(Charge, Money)) -> Breakdown {
   require @minimum <= amount <= @limit
@@ -177,6 +213,7 @@ pub fn Schedule.itemize(self, amount: Int, on_charge: fn(Charge, Money)) -> Brea
 
   proof figures_are_settled(self, amount)
   fee = @fee.formula_at(amount).apply(Money(amount))
+  included = @included_rates(amount)
   var breakdown = Breakdown { fee, margin: fee }, net_fee = fee, agent_commission: Money = 0
   for at, charge in @charges {
     invariant breakdown.accounts_for(@charges[..at], known)
@@ -190,14 +227,15 @@ pub fn Schedule.itemize(self, amount: Int, on_charge: fn(Charge, Money)) -> Brea
 
     proof earlier_kinds_are_done(self, at, known)
     formula = charge.tariff.formula_at(amount)
-    sum = formula.apply(match formula.base {
+    base = match formula.base {
       :amount => Money(amount)
       :fee | :included_in_fee => fee
       :fee_after_tax => fee - breakdown.tax
       :net_fee => net_fee
       :agent_commission => agent_commission
-    })
+    }
 
+    sum = formula.apply(base, included)
     prove sum.units == charged(charge.tariff, known)
     breakdown.pay(charge.kind, charge.payer, sum)
     on_charge(charge, sum)

@@ -5,6 +5,7 @@ part of schedule
 proof fn figures_are_settled(prices: Schedule, amount: Int) {
   spec known = figures(prices, amount)
   claim known.amount == amount and known.fee == charged(prices.fee, known)
+  claim known.included == total_included(prices.charges, amount)
   claim known.tax == total_of(prices.charges, :tax, known)
   claim known.company_costs == company_costs(prices.charges, known)
   claim known.agent_commission == total_of(prices.charges, :agent_commission, known)
