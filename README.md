@@ -99,6 +99,9 @@ finishes.
 - **Each charge** is its flat part plus its percentage, worked out exactly, rounded once in the way
   that was asked for, and then held between its min and its cap. The percentage is of the figure in
   the table above, and never of one that depends on it.
+- **Taxes included in a fee** are all worked out on one untaxed price, from the total of their rates
+  on that amount. If they're plain percentages that are rounded down, together they never come to
+  more than the fee. The order of the taxes, or of any other charges, changes no figure.
 - **Each fee** equals its tax, costs, commissions and margin, to the kobo. Every charge is counted
   once, under its own kind, and is taken from the party who pays it. So nobody loses money unless
   the schedule has them pay for something.

@@ -160,3 +160,22 @@ pub proof fn share_rounded_down_fits(formula: Formula, base: Int, included: Int)
   require included >= 0
   claim due(formula, base, included) <= base
 }
+
+// However many taxes a fee includes, their shares never come to more than the fee if they're
+// rounded down.
+pub proof fn included_taxes_fit(taxes: [Formula], fee: Int) {
+  require fee >= 0
+  require every tax in taxes {
+    tax.base is :included_in_fee and tax.flat == 0 and tax.minimum == 0 and tax.rounding is :down
+  }
+
+  spec included = taxes.sum(tax => tax.rate.units)
+  claim taxes.sum(tax => due(tax, fee, included)) <= fee
+
+  // Each tax takes at most `rate / whole` of the fee, and the rates add up to less than `whole`.
+  spec whole = hundred_percent + included
+  prove every tax in taxes { whole * due(tax, fee, included) <= fee * tax.rate.units }
+  sum_le(taxes, tax => whole * due(tax, fee, included), tax => fee * tax.rate.units)
+  sum_scaled(taxes, whole, tax => due(tax, fee, included), tax => whole * due(tax, fee, included))
+  sum_scaled(taxes, fee, tax => tax.rate.units, tax => fee * tax.rate.units)
+}

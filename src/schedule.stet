@@ -263,3 +263,17 @@ pub fn Schedule.price(self, amount: Int) -> Breakdown {
 
   @itemize(amount, (_, _) => {})
 }
+
+// The order in which the taxes and the other charges are listed changes no figure.
+pub proof fn order_changes_nothing(one: Schedule, other: Schedule, amount: Int) {
+  require one.fee == other.fee, is_permutation(one.charges, other.charges)
+  claim every charge in one.charges {
+    charged(charge.tariff, figures(one, amount)) == charged(charge.tariff, figures(other, amount))
+  }
+
+  claim if one.price(amount) returns first {
+    if other.price(amount) returns second { first == second }
+  }
+
+  prove figures(one, amount) == figures(other, amount)
+}
