@@ -174,8 +174,5 @@ pub proof fn included_taxes_fit(taxes: [Formula], fee: Int) {
 
   // Each tax takes at most `rate / whole` of the fee, and the rates add up to less than `whole`.
   spec whole = hundred_percent + included
-  prove every tax in taxes { whole * due(tax, fee, included) <= fee * tax.rate.units }
   sum_le(taxes, tax => whole * due(tax, fee, included), tax => fee * tax.rate.units)
-  sum_scaled(taxes, whole, tax => due(tax, fee, included), tax => whole * due(tax, fee, included))
-  sum_scaled(taxes, fee, tax => tax.rate.units, tax => fee * tax.rate.units)
 }
