@@ -1,16 +1,7 @@
 # Notes
 
 ## Open questions
-- SPEC.md says that a fee *equals* its tax and the other parts, so a fee here is all that the
-  customer pays, and every tax comes out of it. Is any tax charged on top of the fee? If so, staff
-  have to enter the fee with that tax in it.
-- SPEC.md doesn't say how an agent or a supervisor comes to lose money. Here a cost or a commission
-  can be paid by either of them, and they lose when they pay out more than they get.
-- SPEC.md doesn't say how large a "sudden" jump is. Here it's a change of more than ₦5 for one more
-  naira withdrawn, and staff can choose another size. So a fee that doubles from ₦5 to ₦10 isn't
-  reported. Should it be, or should every change at a band's edge?
-- How high a limit is needed? Any up to ₦1,000,000,000 is accepted, but with some ordinary rates
-  ₦2,000,000 takes minutes, and memory may run out long before a billion.
+None.
 
 ## Rules that must always hold
 1. Each fee equals its tax, costs, commissions and remaining margin, to the kobo. Every charge that
@@ -24,6 +15,11 @@
 7. All the taxes included in one fee are worked out on the same untaxed price, whatever their order.
 
 ## Other rules
+- The fee is all that the customer pays. No tax is charged on top of it.
+- Agents and supervisors lose money only through the charges that are `paid by` them. Only those
+  words name a payer.
+- Staff audit up to ₦1,000,000 at most. Higher limits are accepted, with README.md's warning about
+  time and memory.
 - Both withdrawals in a split are whole naira and at least the minimum. Splits into three or more
   aren't examined. Where several splits are equally good, any one of them may be shown.
 - The agent's gain from a split counts the costs that the agent pays, and doesn't depend on whether

@@ -89,10 +89,12 @@ another tax. Taxes `of fee` or `of amount` stay out of it.
 
 ## What's proved, and what's tested
 
-The proofs begin with the bands and formulas that were read from the file, and end with the findings
-and the exit code, before anything is printed. They hold for every schedule on which the audit
-finishes.
+Apart from the first, the proofs begin with the bands and formulas that were read from the file.
+They end with the findings and the exit code, before anything is printed, and hold for every
+schedule on which the audit finishes.
 
+- **The amounts.** Once the fee or a charge has been read, reading another line never changes the
+  minimum or the limit.
 - **Bands.** A schedule has exactly one band of the fee and of each charge for every amount from its
   minimum to its limit, and an amount is priced by that band. Bands are refused only if they really
   overlap or leave a gap, and the amounts and the overlapping lines that are found show it.
@@ -117,8 +119,8 @@ finishes.
 Only tested:
 
 - Reading the command line and the schedule: that each line becomes the band, formula and payer that
-  it says, that no line is dropped and no figure ignored, and that a charge's lowest overlap or gap
-  is the one that's reported.
+  it says, that no line is dropped and no figure ignored, that a misplaced `minimum` or `limit` is
+  refused, and that a charge's lowest overlap or gap is the one that's reported.
 - All that's printed: the words and figures of the report, of `explain` and of refusals, which
   ranges and counts go under which heading, and that the brief report keeps five.
 - That the program exits with its verdict, and exit codes 2 and 3.
