@@ -1,6 +1,5 @@
 // How one charge is worked out: a flat part plus a percentage, rounded once, and then held between
 // a minimum and a cap.
-import hint
 import ./money { FourPlaces, Money, Percent, Price }
 
 // What a percentage is taken of, and how a schedule says so.
@@ -68,7 +67,8 @@ fn round_ratio(numerator: Int, denominator: Int, rounding: Rounding) -> Int {
 fn in_quarters(numerator: Int, denominator: Int) -> Int {
   require numerator >= 0, denominator > 0
 
-  round_ratio(2 * numerator, denominator, :down) + round_ratio(2 * numerator, denominator, :up)
+  halves = 2 * numerator / denominator
+  if 2 * numerator % denominator == 0 { 2 * halves } else { 2 * halves + 1 }
 }
 
 // What README.md says that a formula comes to. Both `base` and the result are in kobo, and
@@ -106,13 +106,14 @@ fn Formula.count_steps(self, share: Int, whole: Int) -> Int {
   claim result >= 0
   claim is_rounded(result, @flat.units * whole + share, whole * @step.units, @rounding)
 
-  if whole <= 2 * hundred_percent {
-    return round_ratio(@flat.units * whole + share, whole * @step.units, @rounding)
+  // Enough included taxes would take the products below past 64 bits, and 128 are much slower.
+  (parts, per_kobo) = if whole <= 2 * hundred_percent {
+    (share, whole)
+  } else {
+    (in_quarters(share, whole), 4)
   }
 
-  // Enough included taxes would take those products past 64 bits, and 128 are much slower.
-  hint.cold_path()
-  round_ratio(4 * @flat.units + in_quarters(share, whole), 4 * @step.units, @rounding)
+  round_ratio(@flat.units * per_kobo + parts, per_kobo * @step.units, @rounding)
 }
 
 // What this adds to the total of the rates that are included in the fee.
