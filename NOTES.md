@@ -7,12 +7,18 @@ None.
 1. Each fee equals its tax, costs, commissions and remaining margin, to the kobo. Every charge that
    the schedule lists is counted once, and is taken from the party who pays it.
 2. Every warning includes an amount that demonstrates it, and no range has a harmless amount in it.
-   Ranges are in order and as long as they can be, and each one's example is its worst amount.
+   Ranges are in order and as long as they can be, and each one's example is its worst amount. In
+   a comparison, that's the one that got worse by most.
 3. No amount up to the limit is passed over: every loss, jump and worthwhile split is found.
 4. Overlapping or missing bands stop the audit, and the message names an amount that shows why.
 5. A charge is rounded once, in the way that staff asked for, and is never above its cap.
 6. A line that's written below the fee or a charge never changes which amounts are examined.
 7. All the taxes included in one fee are worked out on the same untaxed price, whatever their order.
+8. `compare` passes over no warning that's new or worse, lists none that's unchanged or better, and
+   each of its examples demonstrates its range.
+9. Every withdrawal in the file is counted once, in both totals or as left out.
+10. In the totals and their change, the fee equals its tax, costs, commissions and margin, to the
+    kobo.
 
 ## Other rules
 - The fee is all that the customer pays. No tax is charged on top of it.
@@ -43,3 +49,11 @@ None.
 - So that the arithmetic is exact in 64 bits, no figure is above ₦1,000,000,000, and a percentage is
   at most 100% with four decimal places.
 - `explain` refuses an amount that's below the minimum or above the limit.
+- `compare` writes a stretch of one amount as just that amount, as `check` does, in its first line
+  and in its refusal too. Its counts have commas between thousands, and one is "1 withdrawal".
+- The old schedule has no jump at its own minimum, and no split below twice that, so there its
+  figure is ₦0.00.
+- A warning is matched by its amount and its section alone. A jump that changes direction or falls on
+  another party, or a gain that comes from another split, is listed only if it's larger.
+- The file of withdrawals is UTF-8 text, and a line that isn't is a bad line, even in a comment.
+- The totals are exact however large they are, and the file may have any number of lines.
