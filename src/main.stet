@@ -2,6 +2,7 @@ import cli
 import io
 import system
 import ./audit
+import ./comparison { Comparison }
 import ./formula_text { Mistake, mistake }
 import ./money { Price }
 import ./report
@@ -10,13 +11,18 @@ import ./schedule_text
 
 // Audits the fees on cash withdrawals.
 type Command =
-  | check(schedule: cli.File, Check)           // examine every amount up to the schedule's limit
+  | check(schedule: cli.File, Check)  // examine every amount up to the schedule's limit
   | explain(schedule: cli.File, amount: Text)  // show where the fee on one amount goes
+  | compare(old: cli.File, new: cli.File, Compare)  // show what new prices make worse
 
 data Check {
   all: Bool,                            // list every range, and not just the worst few
   jump: Sum = Sum(audit.default_jump),  // report a change of more than this for one more naira
   gain: Sum = Sum(0),                   // report a split that gains more than this
+}
+
+data Compare {
+  all: Bool,  // list every range, and not just the worst few
 }
 
 // A sum on the command line, which is written as in a schedule.
@@ -35,6 +41,7 @@ Sum is FromText {
 
 Command is cli.Cli
 Check is cli.Cli { jump as "--jump NAIRA", gain as "--gain NAIRA" }
+Compare is cli.Cli
 
 data Outcome { output: Text, exit_code: u8 = 0 }
 
@@ -68,10 +75,26 @@ fn explain(prices: Schedule, text: Str) -> Outcome {
   mistake("\"{text}\" isn't a whole amount from {money.show_range(prices.minimum, prices.limit)}")
 }
 
+// The old schedule is read first, so its mistake is the one that's reported.
+fn load_both(old_file: cli.File, new_file: cli.File) -> Comparison {
+  current = load(old_file)
+  proposed = load(new_file)
+  Comparison.of(current, proposed) else mistake(
+    "the schedules share no amount: "
+      + "{old_file.text()} covers {money.show_range(current.minimum, current.limit)}, and "
+      + "{new_file.text()} covers {money.show_range(proposed.minimum, proposed.limit)}"
+  )
+}
+
+fn compare(prices: Comparison, options: Compare) -> Outcome {
+  Outcome { output: report.differences(prices, options.all) }
+}
+
 fn run(command: Command) -> Outcome fails Mistake {
   match command {
     :check(file, options) => check(load(file), options)
     :explain(file, amount) => explain(load(file), amount)
+    :compare(old_file, new_file, options) => compare(load_both(old_file, new_file), options)
   }
 }
 

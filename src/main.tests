@@ -255,3 +255,100 @@ test "an included tax's whole rate counts, even where it's capped" with scenario
     """
   run_on(banded_levy, "explain prices 10,000", got => { expect got == CommandResult { stdout } })
 }
+
+// Compares the schedules in old.fees and new.fees.
+fn run_compare(current: Str, proposed: Str, options: Str, check: fn(CommandResult)) {
+  scenarios.run(main, autostart: false, () => {
+    scenarios.write_file("old.fees", current)
+    scenarios.write_file("new.fees", proposed)
+    check(run_command("compare old.fees new.fees {options}"))
+  })
+}
+
+const flat_fee = "minimum: 100\nlimit: 1,000\nfee: 50\ncommission agent: 20\n"
+
+test "compare refuses what check would, in the old schedule first" with scenarios {
+  gap = "limit: 5,000\nfee\n  up to 2,000: 50\n  from 2,002: 80\ncommission agent: 20\n"
+  (current, proposed, file) =
+    each((gap, flat_fee, "old.fees"), (flat_fee, gap, "new.fees"), (gap, "nonsense", "old.fees"))
+
+  run_compare(current, proposed, "", got => {
+    expect got == refused("{file}: line 2: no band of fee covers ₦2,001")
+  })
+}
+
+test "schedules that share no amount are refused" with scenarios {
+  run_compare(flat_fee, "minimum: 1,001\nlimit: 2,000\nfee: 5\ncommission agent: 0", "", got => {
+    expect got == refused(
+      "the schedules share no amount: old.fees covers ₦100 to ₦1,000, and "
+        + "new.fees covers ₦1,001 to ₦2,000"
+    )
+  })
+}
+
+const steady_supervisor = """
+  minimum: 100
+  limit: 199
+  fee: 50
+  commission agent: 20
+  commission supervisor: 5
+  """
+
+const seven_cuts = """
+  minimum: 100
+  limit: 199
+  fee: 50
+  commission agent: 20
+  commission supervisor
+    up to 104: 4
+    105 to 109: 5
+    110 to 114: 3
+    115 to 119: 5
+    120 to 124: 4
+    125 to 129: 5
+    130 to 134: 2
+    135 to 139: 5
+    140 to 144: 4
+    145 to 149: 5
+    150 to 154: 4
+    155 to 159: 5
+    from 160: 1
+  """
+
+test "being worse off isn't a warning, and is cut down to the largest differences" with scenarios {
+  stdout = """
+    Compared every whole-naira amount from ₦100 to ₦199.
+
+    Worse for the customer: none
+
+    Worse for the company: none
+
+    Worse for the agent: none
+
+    Worse for the supervisor: 70 amounts in 7 ranges
+      ₦100 to ₦104: at ₦100 by ₦1.00
+        old: fee ₦50.00 = tax ₦0.00 + costs ₦0.00 + agent ₦20.00 + supervisor ₦5.00 + margin ₦25.00
+        new: fee ₦50.00 = tax ₦0.00 + costs ₦0.00 + agent ₦20.00 + supervisor ₦4.00 + margin ₦26.00
+      ₦110 to ₦114: at ₦110 by ₦2.00
+        old: fee ₦50.00 = tax ₦0.00 + costs ₦0.00 + agent ₦20.00 + supervisor ₦5.00 + margin ₦25.00
+        new: fee ₦50.00 = tax ₦0.00 + costs ₦0.00 + agent ₦20.00 + supervisor ₦3.00 + margin ₦27.00
+      ₦120 to ₦124: at ₦120 by ₦1.00
+        old: fee ₦50.00 = tax ₦0.00 + costs ₦0.00 + agent ₦20.00 + supervisor ₦5.00 + margin ₦25.00
+        new: fee ₦50.00 = tax ₦0.00 + costs ₦0.00 + agent ₦20.00 + supervisor ₦4.00 + margin ₦26.00
+      ₦130 to ₦134: at ₦130 by ₦3.00
+        old: fee ₦50.00 = tax ₦0.00 + costs ₦0.00 + agent ₦20.00 + supervisor ₦5.00 + margin ₦25.00
+        new: fee ₦50.00 = tax ₦0.00 + costs ₦0.00 + agent ₦20.00 + supervisor ₦2.00 + margin ₦28.00
+      ₦160 to ₦199: at ₦160 by ₦4.00
+        old: fee ₦50.00 = tax ₦0.00 + costs ₦0.00 + agent ₦20.00 + supervisor ₦5.00 + margin ₦25.00
+        new: fee ₦50.00 = tax ₦0.00 + costs ₦0.00 + agent ₦20.00 + supervisor ₦1.00 + margin ₦29.00
+      Not shown: 2 ranges, no worse than these. Add --all to list every range.
+
+    """
+  run_compare(steady_supervisor, seven_cuts, "", got => { expect got == CommandResult { stdout } })
+}
+
+test "--all lists every range where someone is worse off" with scenarios {
+  run_compare(steady_supervisor, seven_cuts, "--all", got => {
+    expect got.stdout.count("    old: ") == 7 and not got.stdout.contains("Not shown")
+  })
+}

@@ -1,6 +1,7 @@
 // All that the command prints on standard output.
 import unicode
 import ./audit { Findings, Splitter, Tolerances }
+import ./comparison { Comparison, Stakeholder }
 import ./money { Money, show, show_amount, show_range }
 import ./ranges { Range }
 import ./schedule { Breakdown, Party, Schedule }
@@ -49,6 +50,25 @@ pub fn findings(
     splits = found.splits(splitter)
     text += section("{wording(splitter).title}{beyond}", splits.ranges, shows_all, range => {
       split(prices, splitter, range, splits.best_part(range.worst))
+    })
+  }
+
+  text
+}
+
+// Says which amounts were compared, and where each stakeholder would be worse off.
+pub fn differences(prices: Comparison, shows_all: Bool) -> Text {
+  var text = "Compared every whole-naira amount from {show_range(prices.first, prices.last)}.\n"
+  for stretch in prices.unshared() {
+    which = if stretch.is_proposed { "new" } else { "old" }
+    text += "Only the {which} schedule covers {show_range(stretch.first, stretch.last)}.\n"
+  }
+
+  for who in Stakeholder.all {
+    text += section("Worse for the {who.name}", prices.worse_for(who), shows_all, range => {
+      "at {show_amount(range.worst)} by {show(range.harm)}\n"
+        + "    old: {equation(prices.current.price(range.worst))}\n"
+        + "    new: {equation(prices.proposed.price(range.worst))}"
     })
   }
 
