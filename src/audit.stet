@@ -101,7 +101,13 @@ fn find_losses(prices: Schedule, party: Party) -> List<Range> {
 
   claim are_apart(result)
 
-  ranges.find(prices.minimum, prices.limit, 0, amount => -prices.price(amount).kept_by(party))
+  ranges.find(prices.minimum, prices.limit, 0, amount => loss_at(prices, party, amount))
+}
+
+// It's zero if the party loses nothing, or the schedule doesn't cover the amount.
+pub fn loss_at(prices: Schedule, party: Party, amount: Int) -> Money {
+  if amount < prices.minimum or amount > prices.limit { return 0 }
+  max(-prices.price(amount).kept_by(party), 0)
 }
 
 // Whether the fee, or what any party keeps, differs by more than `size` from a naira below.
@@ -131,12 +137,14 @@ fn find_jumps(prices: Schedule, tolerance: Price) -> List<Range> {
 
   claim are_apart(result)
 
-  ranges.find(prices.minimum + 1, prices.limit, tolerance, amount => {
-    largest_change(prices.price(amount - 1), prices.price(amount))
-  })
+  ranges.find(prices.minimum + 1, prices.limit, tolerance, amount => jump_at(prices, amount))
 }
 
-fn largest_change(before: Breakdown, after: Breakdown) -> Money {
+// The largest change from a naira below. It's zero unless the schedule covers both amounts.
+pub fn jump_at(prices: Schedule, amount: Int) -> Money {
+  if amount <= prices.minimum or amount > prices.limit { return 0 }
+  before = prices.price(amount - 1)
+  after = prices.price(amount)
   max(
     max((after.fee - before.fee).abs(), (after.margin - before.margin).abs()),
     max((after.agent - before.agent).abs(), (after.supervisor - before.supervisor).abs()),
@@ -183,18 +191,35 @@ fn find_splits(prices: Schedule, splitter: Splitter, tolerance: Price) -> Splits
 
   claim are_apart(result.ranges)
 
-  // Both lists count up from the minimum, so `parts` begins with the split of twice the minimum.
-  costs = List.filled_by(prices.limit - prices.minimum + 1, at => {
-    cost_to(splitter, prices.price(prices.minimum + at))
-  })
+  best = BestSplits(prices, splitter, prices.limit)
+  best.with_ranges(best.beyond(tolerance))
+}
 
+// Both lists count up from the minimum, so `parts` begins with the split of twice the minimum.
+pub type BestSplits { minimum: Int, costs: List<Money>, parts: List<Int> }
+
+// Searches for the best split of each amount that the schedule covers, up to `last`.
+pub fn BestSplits.new(prices: Schedule, splitter: Splitter, last: Int) -> BestSplits {
+  count = max(min(last, prices.limit) - prices.minimum + 1, 0)
+  costs = List.filled_by(count, at => cost_to(splitter, prices.price(prices.minimum + at)))
   parts = split.cheapest_parts(costs, split.choose_stride(costs))
-  found = ranges.find(2 * prices.minimum, prices.limit, tolerance, amount => {
-    total = amount - 2 * prices.minimum
-    costs[amount - prices.minimum] - (costs[parts[total]] + costs[total - parts[total]])
-  })
+  BestSplits { minimum: prices.minimum, costs, parts }
+}
 
-  Splits { ranges: found, minimum: prices.minimum, parts }
+// It's zero if no split gains anything, or the search didn't cover the amount.
+pub fn BestSplits.gain_at(self, amount: Int) -> Money {
+  if amount < 2 * @minimum or amount - @minimum >= @costs.size { return 0 }
+  total = amount - 2 * @minimum
+  max(@costs[amount - @minimum] - (@costs[@parts[total]] + @costs[total - @parts[total]]), 0)
+}
+
+pub fn BestSplits.beyond(self, tolerance: Price) -> List<Range> {
+  ranges.find(2 * @minimum, @minimum + @costs.size - 1, tolerance, amount => @gain_at(amount))
+}
+
+// Keeps just what it takes to show an example of each range.
+pub fn BestSplits.with_ranges(take self, found: [Range]) -> Splits {
+  Splits { ranges: found, minimum: @minimum, parts: @parts }
 }
 
 fn cost_to(splitter: Splitter, withdrawal: Breakdown) -> Money {

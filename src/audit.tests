@@ -71,3 +71,20 @@ test "neither part may be below the minimum" {
   found = examine(schedule_text.read("minimum: {each(10_001, 20_000)}\n{two_bands}"))
   expect found.customer_splits.ranges == [] and found.agent_splits.ranges == []
 }
+
+test "a loss or a jump has no size where the schedule doesn't price it" {
+  prices = schedule_text.read("minimum: 10\nlimit: 20\nfee: 10% of amount\ncommission agent: 3")
+  amounts = [9, 10, 20, 21]
+  expect amounts.map(amount => loss_at(prices, :company, amount)) == [0, 2, 1, 0]
+  expect amounts.map(amount => loss_at(prices, :agent, amount)) == [0, 0, 0, 0]
+  expect amounts.map(amount => jump_at(prices, amount)) == [0, 0, 0.10, 0]
+}
+
+test "a split that costs more gains nothing, and the search stops where it's told to" {
+  prices = schedule_text.read(two_bands)
+  amounts = [1, 5000, 5001, 6000, 6001]
+  best = BestSplits(prices, :customer, 6000)
+  expect amounts.map(amount => best.gain_at(amount)) == [0, 0, 50, 50, 0]
+  expect BestSplits(prices, :customer, 0).beyond(0) == []
+  expect BestSplits(prices, :agent, 30_000).gain_at(20_001) == 0
+}
