@@ -222,6 +222,12 @@ pub fn BestSplits.with_ranges(take self, found: [Range]) -> Splits {
   Splits { ranges: found, minimum: @minimum, parts: @parts }
 }
 
+// What the splitter gains by this one split, whether or not it's the best.
+pub fn gain_by(prices: Schedule, splitter: Splitter, amount: Int, part: Int) -> Money {
+  cost_to(splitter, prices.price(amount))
+    - (cost_to(splitter, prices.price(part)) + cost_to(splitter, prices.price(amount - part)))
+}
+
 fn cost_to(splitter: Splitter, withdrawal: Breakdown) -> Money {
   match splitter {
     :customer => withdrawal.fee

@@ -48,3 +48,41 @@ test "a kobo is enough to be worse off, but only on the amounts that are compare
   expect prices.worse_for(:agent) == [Range { first: 10, last: 20, worst: 10, harm: 0.01 }]
   expect prices.worse_for(:supervisor) == []
 }
+
+test "the worst amount is the one that got worse by most, and not the greatest loss" {
+  prices = comparing(
+    "limit: 9\nfee: 0\ncommission agent\nup to 3: 50\n4 to 6: 0\nfrom 7: 9",
+    "limit: 9\nfee: 0\ncommission agent\nup to 3: 51\n4 to 6: 2\n7 to 7: 9\nfrom 8: 8",
+  )
+
+  expect prices.new_or_worse().losses(:company) == [Range { first: 1, last: 6, worst: 4, harm: 2 }]
+}
+
+test "a jump has to pass the tolerance, but may grow by less than that" {
+  (current, proposed, growth) =
+    each((1, 5, none), (5, 6, some(Money(1))), (7, 8, some(Money(1))), (-7, 7, none), (8, 7, none))
+
+  stepping = "limit: 9\ncommission agent: 0\nfee\nup to 4: 10\nfrom 5: "
+  found = comparing("{stepping}{10 + current}", "{stepping}{10 + proposed}").new_or_worse()
+  expect found.jumps.first()?.harm == growth
+}
+
+test "the old figure for a split comes from the old minimum and limit" {
+  terms = "fee: 5\ncommission agent: 2"
+  found =
+    comparing("minimum: 20\nlimit: 50\n{terms}", "minimum: 10\nlimit: 60\n{terms}").new_or_worse()
+  expect found.agent_splits.ranges == [
+    Range { first: 20, last: 39, worst: 20, harm: 2 },
+    Range { first: 51, last: 60, worst: 51, harm: 2 },
+  ]
+
+  // Under the old prices, ₦1 + the rest earned as much extra as any split does now.
+  current = "limit: 60\nfee: 5\ncommission agent\nup to 1: 2\nfrom 2: 0"
+  expect comparing(current, "minimum: 10\nlimit: 60\n{terms}").new_or_worse().is_empty()
+}
+
+test "old amounts that no warning needs aren't searched" {
+  terms = "limit: 1,000,000,000\nfee: 5\ncommission agent: 2"
+  proposed = each("limit: 100\nfee: 5\ncommission agent: 2", "minimum: 999,999,900\n{terms}")
+  expect comparing(terms, proposed).new_or_worse().is_empty()
+}

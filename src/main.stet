@@ -11,18 +11,14 @@ import ./schedule_text
 
 // Audits the fees on cash withdrawals.
 type Command =
-  | check(schedule: cli.File, Check)  // examine every amount up to the schedule's limit
-  | explain(schedule: cli.File, amount: Text)  // show where the fee on one amount goes
-  | compare(old: cli.File, new: cli.File, Compare)  // show what new prices make worse
+  | check(schedule: cli.File, Check)              // examine every amount up to the schedule's limit
+  | explain(schedule: cli.File, amount: Text)     // show where the fee on one amount goes
+  | compare(old: cli.File, new: cli.File, Check)  // show what new prices make worse
 
 data Check {
   all: Bool,                            // list every range, and not just the worst few
   jump: Sum = Sum(audit.default_jump),  // report a change of more than this for one more naira
   gain: Sum = Sum(0),                   // report a split that gains more than this
-}
-
-data Compare {
-  all: Bool,  // list every range, and not just the worst few
 }
 
 // A sum on the command line, which is written as in a schedule.
@@ -41,7 +37,6 @@ Sum is FromText {
 
 Command is cli.Cli
 Check is cli.Cli { jump as "--jump NAIRA", gain as "--gain NAIRA" }
-Compare is cli.Cli
 
 data Outcome { output: Text, exit_code: u8 = 0 }
 
@@ -86,8 +81,13 @@ fn load_both(old_file: cli.File, new_file: cli.File) -> Comparison {
   )
 }
 
-fn compare(prices: Comparison, options: Compare) -> Outcome {
-  Outcome { output: report.differences(prices, options.all) }
+fn compare(prices: Comparison, options: Check) -> Outcome {
+  tolerances = audit.Tolerances { jump: options.jump.price, gain: options.gain.price }
+  found = prices.new_or_worse(tolerances)
+  Outcome {
+    output: report.changes(prices, found, tolerances, options.all),
+    exit_code: if found.is_empty() { 0 } else { exit_warned },
+  }
 }
 
 fn run(command: Command) -> Outcome fails Mistake {

@@ -34,30 +34,78 @@ pub fn findings(
   tolerances: Tolerances,
   shows_all: Bool,
 ) -> Text {
-  var text = "Examined every whole-naira amount from {show_range(prices.minimum, prices.limit)}.\n"
+  "Examined every whole-naira amount from {show_range(prices.minimum, prices.limit)}.\n"
+    + warnings(prices, found, tolerances, Listing { shows_all, is_comparison: false })
+}
+
+// `found` has the warnings that are new or worse.
+pub fn changes(
+  prices: Comparison,
+  found: Findings,
+  tolerances: Tolerances,
+  shows_all: Bool,
+) -> Text {
+  differences(prices, shows_all)
+    + warnings(prices.proposed, found, tolerances, Listing { shows_all, is_comparison: true })
+}
+
+data Listing { shows_all: Bool, is_comparison: Bool }
+
+fn warnings(prices: Schedule, found: Findings, tolerances: Tolerances, listing: Listing) -> Text {
+  var text = ""
   for party in Party.all {
-    text += section("Losses for the {party.name}", found.losses(party), shows_all, range => {
-      "at {show_amount(range.worst)} the {party.name} loses {show(range.harm)}\n"
-        + "    {equation(prices.price(range.worst))}"
-    })
+    text += listing.section(
+      "Losses for the {party.name}",
+      found.losses(party),
+      amount => audit.loss_at(prices, party, amount),
+      range => loss(prices, party, range),
+    )
   }
 
-  title = "Jumps of more than {show(tolerances.jump)} for one more naira"
-  text += section(title, found.jumps, shows_all, range => jump(prices, range.worst))
+  text += listing.section(
+    "Jumps of more than {show(tolerances.jump)} for one more naira",
+    found.jumps,
+    amount => audit.jump_at(prices, amount),
+    range => jump(prices, range.worst),
+  )
 
   beyond = if tolerances.gain > 0 { ", by over {show(tolerances.gain)}" } else { "" }
   for splitter in Splitter.all {
     splits = found.splits(splitter)
-    text += section("{wording(splitter).title}{beyond}", splits.ranges, shows_all, range => {
-      split(prices, splitter, range, splits.best_part(range.worst))
-    })
+    text += listing.section(
+      "{wording(splitter).title}{beyond}",
+      splits.ranges,
+      amount => audit.gain_by(prices, splitter, amount, splits.best_part(amount)),
+      range => split(prices, splitter, range, splits.best_part(range.worst)),
+    )
   }
 
   text
 }
 
+// In a comparison, a range's harm is just the increase, and `size_at` gives the whole figure.
+fn Listing.section(
+  self,
+  title: Str,
+  found: [Range],
+  size_at: fn(Int) -> Money,
+  example: fn(Range) -> Text,
+) -> Text {
+  if not @is_comparison { return section(title, found, @shows_all, example) }
+
+  section("{title} (new or worse)", found, @shows_all, range => {
+    now = size_at(range.worst)
+    example(Range { ..range, harm: now }) + "\n    was {show(now - range.harm)}, now {show(now)}"
+  })
+}
+
+fn loss(prices: Schedule, party: Party, range: Range) -> Text {
+  "at {show_amount(range.worst)} the {party.name} loses {show(range.harm)}\n"
+    + "    {equation(prices.price(range.worst))}"
+}
+
 // Says which amounts were compared, and where each stakeholder would be worse off.
-pub fn differences(prices: Comparison, shows_all: Bool) -> Text {
+fn differences(prices: Comparison, shows_all: Bool) -> Text {
   var text = "Compared every whole-naira amount from {show_range(prices.first, prices.last)}.\n"
   for stretch in prices.unshared() {
     which = if stretch.is_proposed { "new" } else { "old" }
