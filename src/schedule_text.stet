@@ -43,12 +43,17 @@ fn is_unusual_break(character: Char) -> Bool {
   character is '\r' | '\u{b}' | '\u{c}' | '\u{85}' | '\u{2028}' | '\u{2029}'
 }
 
-fn Draft.add_line(edit self, text: Str, line: Int) {
+// Returns what a line says, without its comment, and with single spaces between its words.
+pub fn read_line(text: Str) -> Text {
   if unicode.trim(text).chars.any(is_unusual_break) {
     mistake("this holds an unusual line break: save the file with LF or CR LF line endings")
   }
 
-  content = text.cut('#').0.words().list().join(" ")
+  text.cut('#').0.words().list().join(" ")
+}
+
+fn Draft.add_line(edit self, text: Str, line: Int) {
+  content = read_line(text)
   if content.is_empty() { return }
   (label, after) = content.cut(':')
   value = (after else "").trim()
@@ -77,7 +82,7 @@ fn set_once(edit setting: Amount?, name: Str, value: Str) {
   setting = read_amount(value)
 }
 
-fn read_amount(text: Str) -> Amount {
+pub fn read_amount(text: Str) -> Amount {
   money.read_amount(text)
     else mistake("\"{text}\" isn't a whole number of naira from 1 to 1,000,000,000")
 }
