@@ -4,21 +4,27 @@ import system
 import ./audit
 import ./comparison { Comparison }
 import ./formula_text { Mistake, mistake }
-import ./money { Price }
+import ./money { Amount, Price }
 import ./report
 import ./schedule { Schedule }
 import ./schedule_text
+import ./totals
+import ./withdrawals
 
 // Audits the fees on cash withdrawals.
 type Command =
-  | check(schedule: cli.File, Check)              // examine every amount up to the schedule's limit
-  | explain(schedule: cli.File, amount: Text)     // show where the fee on one amount goes
-  | compare(old: cli.File, new: cli.File, Check)  // show what new prices make worse
+  | check(schedule: cli.File, Check)  // examine every amount up to the schedule's limit
+  | explain(schedule: cli.File, amount: Text)  // show where the fee on one amount goes
+  | compare(old: cli.File, new: cli.File, Check, Compare)  // show what new prices make worse
 
 data Check {
   all: Bool,                            // list every range, and not just the worst few
   jump: Sum = Sum(audit.default_jump),  // report a change of more than this for one more naira
   gain: Sum = Sum(0),                   // report a split that gains more than this
+}
+
+data Compare {
+  withdrawals: cli.File?,  // add up the real withdrawals in this file, one amount on each line
 }
 
 // A sum on the command line, which is written as in a schedule.
@@ -37,6 +43,7 @@ Sum is FromText {
 
 Command is cli.Cli
 Check is cli.Cli { jump as "--jump NAIRA", gain as "--gain NAIRA" }
+Compare is cli.Cli { withdrawals as "--withdrawals FILE" }
 
 data Outcome { output: Text, exit_code: u8 = 0 }
 
@@ -81,20 +88,30 @@ fn load_both(old_file: cli.File, new_file: cli.File) -> Comparison {
   )
 }
 
-fn compare(prices: Comparison, options: Check) -> Outcome {
+fn load_withdrawals(file: cli.File) -> List<Amount> {
+  contents = io.read(file.path()) catch e { mistake(e.unquoted().text()) }
+  withdrawals.read(contents) catch e { mistake("{file.text()}: {e.message}") }
+}
+
+fn compare(prices: Comparison, options: Check, amounts: List<Amount>?) -> Outcome {
   tolerances = audit.Tolerances { jump: options.jump.price, gain: options.gain.price }
   found = prices.new_or_worse(tolerances)
-  Outcome {
-    output: report.changes(prices, found, tolerances, options.all),
-    exit_code: if found.is_empty() { 0 } else { exit_warned },
+  var output = report.changes(prices, found, tolerances, options.all)
+  if amounts is some(listed) {
+    output += report.withdrawal_totals(totals.add_up(prices, listed))
   }
+
+  Outcome { output, exit_code: if found.is_empty() { 0 } else { exit_warned } }
 }
 
 fn run(command: Command) -> Outcome fails Mistake {
   match command {
     :check(file, options) => check(load(file), options)
     :explain(file, amount) => explain(load(file), amount)
-    :compare(old_file, new_file, options) => compare(load_both(old_file, new_file), options)
+    :compare(old_file, new_file, options, inputs) => {
+      prices = load_both(old_file, new_file)
+      compare(prices, options, inputs.withdrawals.map(file => load_withdrawals(file)))
+    }
   }
 }
 

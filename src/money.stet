@@ -15,6 +15,12 @@ pub fn show(money: Money) -> Text {
   "{sign}₦{money.abs().text().with_commas()}"
 }
 
+// Shows a total that may be too large for a Money.
+pub fn show_kobo(kobo: i128) -> Text {
+  sign = if kobo < 0 { "-" } else { "" }
+  "{sign}₦{(kobo.abs() / 100).text().with_commas()}.{Int(kobo.abs() % 100).zero_pad(2)}"
+}
+
 pub fn show_amount(naira: Int) -> Text { "₦{naira.with_commas()}" }
 
 pub fn show_range(first: Int, last: Int) -> Text {

@@ -1,6 +1,11 @@
 expect show(1234.5) == "₦1,234.50"
 expect show(-0.05) == "-₦0.05"
 expect show_amount(20_000) == "₦20,000"
+expect show_kobo(-100_000_000_000_000_000_005) == "-₦1,000,000,000,000,000,000.05"
+
+test "a total is shown like any other sum" (kobo: i32) {
+  expect show_kobo(kobo) == show(Money.units(kobo))
+}
 
 expect read_price("₦1,500.5") == 1500.50
 expect read_amount("5,000.00") == 5000

@@ -2,16 +2,19 @@
 import unicode
 import ./audit { Findings, Splitter, Tolerances }
 import ./comparison { Comparison, Stakeholder }
-import ./money { Money, show, show_amount, show_range }
+import ./money { Money, show, show_amount, show_kobo, show_range }
 import ./ranges { Range }
 import ./schedule { Breakdown, Party, Schedule }
+import ./totals { Sums, Totals }
 
 const ranges_in_brief = 5
 
-fn equation(parts: Breakdown) -> Text {
-  "fee {show(parts.fee)} = tax {show(parts.tax)} + costs {show(parts.costs)}"
-    + " + agent {show(parts.agent)} + supervisor {show(parts.supervisor)}"
-    + " + margin {show(parts.margin)}"
+fn equation(parts: Breakdown) -> Text { equation_of_sums(Sums.of(parts)) }
+
+fn equation_of_sums(sums: Sums) -> Text {
+  "fee {show_kobo(sums.fee)} = tax {show_kobo(sums.tax)} + costs {show_kobo(sums.costs)}"
+    + " + agent {show_kobo(sums.agent)} + supervisor {show_kobo(sums.supervisor)}"
+    + " + margin {show_kobo(sums.margin)}"
 }
 
 // Lists each charge on one withdrawal, and then what everyone is left with.
@@ -118,6 +121,21 @@ fn differences(prices: Comparison, shows_all: Bool) -> Text {
         + "    old: {equation(prices.current.price(range.worst))}\n"
         + "    new: {equation(prices.proposed.price(range.worst))}"
     })
+  }
+
+  text
+}
+
+pub fn withdrawal_totals(found: Totals) -> Text {
+  var text = "\nTotals for {found.counted.with_noun("withdrawal")}\n"
+    + "  old: {equation_of_sums(found.current.sums)}\n"
+    + "  new: {equation_of_sums(found.proposed.sums)}\n"
+    + "  change: {equation_of_sums(found.change())}\n"
+    + "  At a loss for the company: was {found.current.at_a_loss.with_commas()}, "
+    + "now {found.proposed.at_a_loss.with_commas()}\n"
+
+  if found.left_out > 0 {
+    text += "  Left out: {found.left_out.with_noun("withdrawal")} outside the compared amounts\n"
   }
 
   text

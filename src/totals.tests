@@ -1,0 +1,22 @@
+import ./schedule_text
+
+fn totals_of(current: Str, proposed: Str, amounts: [Amount]) -> Totals {
+  prices = Comparison.of(schedule_text.read(current), schedule_text.read(proposed))
+    else panic("the test's schedules share an amount")
+  add_up(prices, amounts)
+}
+
+test "a withdrawal that just one schedule covers enters neither total" {
+  found = totals_of(
+    "minimum: 10\nlimit: 30\nfee: 10% of amount\ncommission agent: 1",
+    "limit: 20\nfee: 5% of amount\ncommission agent: 1",
+    [20, 9, 10, 21, 10, 31],
+  )
+
+  expect found.counted == 3 and found.left_out == 3
+  expect found.change() == Sums { fee: -200, margin: -200 }
+
+  // The company breaks even on ₦10 under the old prices, and on ₦20 under the new.
+  expect found.current == Total { sums: Sums { fee: 400, agent: 300, margin: 100 }, at_a_loss: 0 }
+  expect found.proposed == Total { sums: Sums { fee: 200, agent: 300, margin: -100 }, at_a_loss: 2 }
+}
