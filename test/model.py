@@ -100,7 +100,7 @@ def random_charges(rng, minimum, limit, scale):
     return [random_charge(rng, *heading, minimum, limit, scale) for heading in headings]
 
 
-def write_schedule(rng, minimum, limit, charges):
+def write_schedule(rng, minimum, limit, charges, name="prices"):
     """Saves the schedule, and notes in each charge the lines of its heading and its bands."""
     lines = [f"limit: {spell(rng, limit)}"]
     if minimum > 1 or rng.randrange(2):
@@ -124,7 +124,7 @@ def write_schedule(rng, minimum, limit, charges):
                 lines.append(f"  {spell(rng, first)} to {spell(rng, last)}: {text}")
             charge["band lines"].append(len(lines))
 
-    with open("prices", "w", encoding="utf-8") as file:
+    with open(name, "w", encoding="utf-8") as file:
         file.write("\n".join(lines))
 
 
@@ -219,15 +219,38 @@ def section(title, harms, tolerance, example, shows_all):
     return text
 
 
-def losses(at, party, shows_all):
+def warnings(title, harms, tolerance, example, shows_all, before):
+    """In a comparison, `before` has the same figures as `harms`, under the old schedule."""
+    if before is None:
+        return section(title, harms, tolerance, example, shows_all)
+
+    def was(n):
+        return max(before.get(n, 0), 0)
+
+    def with_history(n):
+        return f"{example(n)}\n    was {money(was(n))}, now {money(harms[n])}"
+
+    listed = {n: now - was(n) for n, now in harms.items() if now > tolerance and now > was(n)}
+    return section(f"{title} (new or worse)", listed, 0, with_history, shows_all)
+
+
+def loss_sizes(at, party):
+    return {n: -at[n][party] for n in at}
+
+
+def losses(at, party, shows_all, before=None):
     def example(n):
         return f"at {naira(n)} the {party} loses {money(-at[n][party])}\n    {equation(at[n])}"
 
-    harms = {n: -at[n][party] for n in at}
-    return section(f"Losses for the {party}", harms, 0, example, shows_all)
+    return warnings(f"Losses for the {party}", loss_sizes(at, party), 0, example, shows_all, before)
 
 
-def jumps(at, tolerance, shows_all):
+def jump_sizes(at):
+    watched = ["fee", *PARTIES]
+    return {n: max(abs(at[n][k] - at[n - 1][k]) for k in watched) for n in at if n - 1 in at}
+
+
+def jumps(at, tolerance, shows_all, before=None):
     def change(n, name):
         before, after = money(at[n - 1][name]), money(at[n][name])
         return f"stays at {after}" if before == after else f"goes {before} → {after}"
@@ -238,10 +261,8 @@ def jumps(at, tolerance, shows_all):
             f"supervisor {change(n, 'supervisor')}, margin {change(n, 'company')}"
         )
 
-    watched = ["fee", *PARTIES]
-    harms = {n: max(abs(at[n][k] - at[n - 1][k]) for k in watched) for n in at if n - 1 in at}
     title = f"Jumps of more than {money(tolerance)} for one more naira"
-    return section(title, harms, tolerance, example, shows_all)
+    return warnings(title, jump_sizes(at), tolerance, example, shows_all, before)
 
 
 def best_gains(at, name, sign):
@@ -256,7 +277,7 @@ def best_gains(at, name, sign):
     return gains
 
 
-def splits(at, splitter, gains, tolerance, printed, shows_all):
+def splits(at, splitter, gains, tolerance, printed, shows_all, before=None):
     name, sign, title, verb, figures = splitter
 
     def example(n):
@@ -273,7 +294,7 @@ def splits(at, splitter, gains, tolerance, printed, shows_all):
         )
 
     beyond = f", by over {money(tolerance)}" if tolerance else ""
-    return section(title + beyond, gains, tolerance, example, shows_all)
+    return warnings(title + beyond, gains, tolerance, example, shows_all, before)
 
 
 def run(*arguments):
@@ -288,22 +309,26 @@ def expect(got, exit_code, stdout="", stderr=""):
     )
 
 
-def compare_reports(rng, at):
-    """Tries the full report and the brief one, with random tolerances and with the default ones."""
-    gains = [best_gains(at, *splitter[:2]) for splitter in SPLITTERS]
+def random_options(rng):
+    """Asks for the full report and the brief one, with random tolerances and the default ones."""
     jump, gain = rng.choice([0, 100, 250]), rng.choice([0, 0, 50])
     chosen = ["--jump", str(jump / 100), "--gain", str(gain / 100)]
-    runs = [(["--all", *chosen], jump, gain), (chosen, jump, gain), ([], 500, 0)]
-    for options, jump, gain in runs:
+    return [(["--all", *chosen], jump, gain), (chosen, jump, gain), ([], 500, 0)]
+
+
+def shape(text):
+    return "empty" if text.endswith(": none\n") else "cut down" if "Not shown" in text else "whole"
+
+
+def compare_reports(rng, at):
+    gains = [best_gains(at, *splitter[:2]) for splitter in SPLITTERS]
+    for options, jump, gain in random_options(rng):
         got = run("check", "prices", *options)
         shows_all = "--all" in options
         sections = [losses(at, party, shows_all) for party in PARTIES]
         sections.append(jumps(at, jump, shows_all))
         sections += [splits(at, *pair, gain, got[1], shows_all) for pair in zip(SPLITTERS, gains)]
-        shapes = [
-            "empty" if text.endswith(": none\n") else "cut down" if "Not shown" in text else "whole"
-            for text in sections
-        ]
+        shapes = [shape(text) for text in sections]
         tried.update(enumerate(shapes))
         heading = f"Examined every whole-naira amount from {span(min(at), max(at))}.\n"
         expect(got, 0 if set(shapes) == {"empty"} else 1, heading + "".join(sections))
@@ -384,6 +409,87 @@ def compare_damaged(rng, minimum, limit, charges):
         expect(got, 2, stderr=got[2] if got[2] in messages else messages[0])
 
 
+def coverage(old, new):
+    shared = old.keys() & new
+    text = f"Compared every whole-naira amount from {span(min(shared), max(shared))}.\n"
+    alone = {n: 1 for n in sorted(old.keys() ^ new)}
+    for first, last, _ in ranges(alone, 0):
+        which = "old" if first in old else "new"
+        tried["only", which, first == min(old | new)] += 1
+        text += f"Only the {which} schedule covers {span(first, last)}.\n"
+    return text
+
+
+def worse_off(old, new, who, shows_all):
+    def by(n):
+        return new[n]["fee"] - old[n]["fee"] if who == "customer" else old[n][who] - new[n][who]
+
+    def example(n):
+        equations = f"    old: {equation(old[n])}\n    new: {equation(new[n])}"
+        return f"at {naira(n)} by {money(by(n))}\n{equations}"
+
+    harms = {n: by(n) for n in new if n in old}
+    return section(f"Worse for the {who}", harms, 0, example, shows_all)
+
+
+def write_withdrawals(rng, amounts):
+    lines = [rng.choice(["", "", " "]) + spell(rng, n) + rng.choice(["", " # 5"]) for n in amounts]
+    lines += rng.choices(["", "\t", "# 100"], k=3)
+    rng.shuffle(lines)
+    with open("withdrawals", "w", encoding="utf-8", newline="") as file:
+        file.write(rng.choice(["\n", "\r\n"]).join(lines))
+
+
+def totals(old, new, amounts):
+    compared = [n for n in amounts if n in old and n in new]
+    names = ["fee", "tax", "costs", *PARTIES]
+    was, now = ({k: sum(at[n][k] for n in compared) for k in names} for at in [old, new])
+    losing = [sum(at[n]["company"] < 0 for n in compared) for at in [old, new]]
+    text = (
+        f"\nTotals for {counted(len(compared), 'withdrawal')}\n"
+        f"  old: {equation(was)}\n  new: {equation(now)}\n"
+        f"  change: {equation({k: now[k] - was[k] for k in names})}\n"
+        f"  At a loss for the company: was {losing[0]:,}, now {losing[1]:,}\n"
+    )
+    left_out = len(amounts) - len(compared)
+    tried["left out", min(left_out, 2)] += 1
+    if left_out:
+        text += f"  Left out: {counted(left_out, 'withdrawal')} outside the compared amounts\n"
+    return text
+
+
+def compare_comparisons(rng, old, new):
+    if not old.keys() & new:
+        tried["nothing shared"] += 1
+        message = (
+            f"fee-audit: the schedules share no amount: prices covers {span(min(old), max(old))}, "
+            f"and proposed covers {span(min(new), max(new))}\n"
+        )
+        return expect(run("compare", "prices", "proposed"), 2, stderr=message)
+
+    gains = [[best_gains(at, *splitter[:2]) for at in [old, new]] for splitter in SPLITTERS]
+    for options, jump, gain in random_options(rng):
+        ending = ""
+        if rng.randrange(3):
+            amounts = rng.choices([1, *old, *new, LARGEST], k=rng.choice([0, 1, 9, 2000]))
+            write_withdrawals(rng, amounts)
+            options = [*options, "--withdrawals", "withdrawals"]
+            ending = totals(old, new, amounts)
+
+        got = run("compare", "prices", "proposed", *options)
+        shows_all = "--all" in options
+        sections = [worse_off(old, new, who, shows_all) for who in ["customer", *PARTIES]]
+        sections += [losses(new, party, shows_all, loss_sizes(old, party)) for party in PARTIES]
+        sections.append(jumps(new, jump, shows_all, jump_sizes(old)))
+        for splitter, (was, now) in zip(SPLITTERS, gains):
+            sections.append(splits(new, splitter, now, gain, got[1], shows_all, was))
+
+        shapes = [shape(text) for text in sections]
+        tried.update(("compare", *pair) for pair in enumerate(shapes))
+        exit_code = 0 if set(shapes[4:]) == {"empty"} else 1
+        expect(got, exit_code, coverage(old, new) + "".join(sections) + ending)
+
+
 def random_size(rng, seed):
     """Returns a minimum, a limit, and how many times larger than usual the sums are."""
     if seed < 4:  # Real prices, and enough amounts for the search for splits to take long strides.
@@ -405,21 +511,49 @@ def check(seed):
         compare_damaged(rng, minimum, limit, copy.deepcopy(charges))
 
 
+def check_change(seed):
+    """Compares a schedule with one in which a few charges differ, or none, or all."""
+    rng = random.Random(f"change {seed}")
+    lowest, highest, scale = random_size(rng, seed)
+    charges = random_charges(rng, lowest, highest, scale)
+    proposed = random_charges(rng, lowest, highest, scale)
+    if rng.randrange(4):
+        proposed = list(charges)
+        for at in rng.choices(range(len(charges)), k=rng.randrange(4)):
+            heading = (charges[at][key] for key in ["title", "kind", "payer"])
+            proposed[at] = random_charge(rng, *heading, lowest, highest, scale)
+
+    def prices(name, charges):
+        minimum = min(lowest + rng.choice([0, 0, 1, rng.randint(0, highest - lowest)]), highest)
+        limit = rng.choice([highest, highest, rng.randint(minimum, highest)])
+        write_schedule(rng, minimum, limit, charges, name)
+        return {amount: price(charges, amount) for amount in range(minimum, limit + 1)}
+
+    compare_comparisons(rng, prices("prices", charges), prices("proposed", proposed))
+
+
 tried = Counter()
-for seed in range(224):
-    try:
-        check(seed)
-    except Exception:
-        print(f"seed {seed}:\n{open('prices', encoding='utf-8').read()}")
-        raise
+for trial, names in [(check, ["prices"]), (check_change, ["prices", "proposed"])]:
+    for seed in range(224):
+        try:
+            trial(seed)
+        except Exception:
+            for name in names:
+                print(f"seed {seed}, {name}:\n{open(name, encoding='utf-8').read()}")
+            raise
 
 # Each section should have had each shape, and each flaw been both within the limit and above it.
-# Some fees should have included several taxes.
+# Some fees should have included several taxes. Each schedule of a pair should have gone below the
+# other, and above it.
 wanted = [
     *itertools.product(range(6), ["empty", "whole", "cut down"]),
     *itertools.product(["overlap", "gap"], [False, True]),
     "sound after damage",
     *itertools.product(["included taxes"], range(4)),
+    *itertools.product(["compare"], range(10), ["empty", "whole", "cut down"]),
+    *itertools.product(["only"], ["old", "new"], [False, True]),
+    *itertools.product(["left out"], range(3)),
+    "nothing shared",
 ]
 for case in wanted:
     assert tried[case], f"no schedule tried {case}"
