@@ -37,8 +37,9 @@ pub fn findings(
   tolerances: Tolerances,
   shows_all: Bool,
 ) -> Text {
-  "Examined every whole-naira amount from {show_range(prices.minimum, prices.limit)}.\n"
-    + warnings(prices, found, tolerances, Listing { shows_all, is_comparison: false })
+  var text = "Examined every whole-naira amount from {show_range(prices.minimum, prices.limit)}.\n"
+  add_warnings(edit text, prices, found, tolerances, Listing { shows_all, is_comparison: false })
+  text
 }
 
 // `found` has the warnings that are new or worse.
@@ -48,14 +49,21 @@ pub fn changes(
   tolerances: Tolerances,
   shows_all: Bool,
 ) -> Text {
-  differences(prices, shows_all)
-    + warnings(prices.proposed, found, tolerances, Listing { shows_all, is_comparison: true })
+  var text = differences(prices, shows_all)
+  listing = Listing { shows_all, is_comparison: true }
+  add_warnings(edit text, prices.proposed, found, tolerances, listing)
+  text
 }
 
 data Listing { shows_all: Bool, is_comparison: Bool }
 
-fn warnings(prices: Schedule, found: Findings, tolerances: Tolerances, listing: Listing) -> Text {
-  var text = ""
+fn add_warnings(
+  edit text: Text,
+  prices: Schedule,
+  found: Findings,
+  tolerances: Tolerances,
+  listing: Listing,
+) {
   for party in Party.all {
     text += listing.section(
       "Losses for the {party.name}",
@@ -82,8 +90,6 @@ fn warnings(prices: Schedule, found: Findings, tolerances: Tolerances, listing: 
       range => split(prices, splitter, range, splits.best_part(range.worst)),
     )
   }
-
-  text
 }
 
 // In a comparison, a range's harm is just the increase, and `size_at` gives the whole figure.
