@@ -58,10 +58,81 @@ pub spec fn is_sound(prices: Schedule, tolerances: Tolerances) -> Bool {
       and parts.supervisor >= 0
       and (amount == minimum or not jumps_at(prices, amount, tolerances.jump))
       and every part in minimum..=amount - minimum {
-        gain(prices, :customer, amount, part) <= tolerances.gain
-          and gain(prices, :agent, amount, part) <= tolerances.gain
+        gain(prices, :customer, amount, part) <= tolerances.gain.units
+          and gain(prices, :agent, amount, part) <= tolerances.gain.units
       }
   }
+}
+
+// Each of these has a section in the report.
+pub spec type Problem = loss(Party) | jump | split(Splitter)
+
+pub spec fn Findings.of(self, problem: Problem) -> [Range] {
+  match problem {
+    :loss(party) => @losses(party)
+    :jump => @jumps
+    :split(splitter) => @splits(splitter).ranges
+  }
+}
+
+// In kobo, like the sizes below.
+pub spec fn Tolerances.of(self, problem: Problem) -> Int {
+  match problem {
+    :loss(_) => 0
+    :jump => @jump.units
+    :split(_) => @gain.units
+  }
+}
+
+// How large a problem is, in kobo. It's 0 where there's none, or the amount isn't covered.
+pub spec fn size_of(prices: Schedule, problem: Problem, amount: Int) -> Int {
+  claim result >= 0
+
+  if not prices.minimum <= amount <= prices.limit { return 0 }
+  match problem {
+    :loss(party) => if prices.kept_on(amount, party) < 0 {
+      -prices.kept_on(amount, party)
+    } else {
+      0
+    }
+    :jump => if amount == prices.minimum { 0 } else { largest_change(prices, amount) }
+    :split(splitter) => best_gain(prices, splitter, amount, amount - prices.minimum)
+  }
+}
+
+spec fn largest_change(prices: Schedule, amount: Int) -> Int {
+  fee = prices.fee_on(amount) - prices.fee_on(amount - 1)
+  company = prices.kept_on(amount, :company) - prices.kept_on(amount - 1, :company)
+  agent = prices.kept_on(amount, :agent) - prices.kept_on(amount - 1, :agent)
+  supervisor = prices.kept_on(amount, :supervisor) - prices.kept_on(amount - 1, :supervisor)
+  max(
+    max(max(fee, company), max(agent, supervisor)),
+    -min(min(fee, company), min(agent, supervisor)),
+  )
+}
+
+// What the splitter gains, in kobo, if `amount` is withdrawn as `part` and the rest.
+pub spec fn gain(prices: Schedule, splitter: Splitter, amount: Int, part: Int) -> Int {
+  rest = amount - part
+  match splitter {
+    :customer => prices.fee_on(amount) - prices.fee_on(part) - prices.fee_on(rest)
+    :agent =>
+      prices.kept_on(part, :agent) + prices.kept_on(rest, :agent) - prices.kept_on(amount, :agent)
+  }
+}
+
+// Tries every part from the minimum to `last`, and gives 0 if none of them gains.
+spec fn best_gain(prices: Schedule, splitter: Splitter, amount: Int, last: Int) -> Int {
+  claim result >= 0
+  claim every part in prices.minimum..=last { gain(prices, splitter, amount, part) <= result }
+
+  claim result == 0
+    or any part in prices.minimum..=last { gain(prices, splitter, amount, part) == result }
+
+  decreases last
+
+  if last < prices.minimum { return 0 }
+  max(best_gain(prices, splitter, amount, last - 1), gain(prices, splitter, amount, last))
 }
 
 pub fn examine(prices: Schedule, tolerances: Tolerances = Tolerances {}) -> Findings {
@@ -106,6 +177,8 @@ fn find_losses(prices: Schedule, party: Party) -> List<Range> {
 
 // It's zero if the party loses nothing, or the schedule doesn't cover the amount.
 pub fn loss_at(prices: Schedule, party: Party, amount: Int) -> Money {
+  claim result.units == size_of(prices, :loss(party), amount)
+
   if amount < prices.minimum or amount > prices.limit { return 0 }
   max(-prices.price(amount).kept_by(party), 0)
 }
@@ -142,6 +215,8 @@ fn find_jumps(prices: Schedule, tolerance: Price) -> List<Range> {
 
 // The largest change from a naira below. It's zero unless the schedule covers both amounts.
 pub fn jump_at(prices: Schedule, amount: Int) -> Money {
+  claim result.units == size_of(prices, :jump, amount)
+
   if amount <= prices.minimum or amount > prices.limit { return 0 }
   before = prices.price(amount - 1)
   after = prices.price(amount)
@@ -151,41 +226,30 @@ pub fn jump_at(prices: Schedule, amount: Int) -> Money {
   )
 }
 
-// What the splitter gains if `amount` is withdrawn as `part` and the rest.
-spec fn gain(prices: Schedule, splitter: Splitter, amount: Int, part: Int) -> Money {
-  whole = prices.price(amount)
-  first = prices.price(part)
-  second = prices.price(amount - part)
-  match splitter {
-    :customer => whole.fee - (first.fee + second.fee)
-    :agent => first.agent + second.agent - whole.agent
-  }
-}
-
 // Each of the two withdrawals has to be at least the minimum.
 fn find_splits(prices: Schedule, splitter: Splitter, tolerance: Price) -> Splits {
   spec minimum = prices.minimum
   claim every amount in minimum..=prices.limit, part in minimum..=amount - minimum {
-    if gain(prices, splitter, amount, part) > tolerance { is_reported(result.ranges, amount) }
+    if gain(prices, splitter, amount, part) > tolerance.units { is_reported(result.ranges, amount) }
   }
 
   claim every range in result.ranges, amount in range.first..=range.last {
     part = result.best_part(amount)
     minimum <= part <= amount - minimum
       and amount <= prices.limit
-      and tolerance < gain(prices, splitter, amount, part) <= range.harm
+      and tolerance.units < gain(prices, splitter, amount, part) <= range.harm.units
   }
 
   claim every range in result.ranges {
     range.first <= range.worst <= range.last
-      and range.harm == gain(prices, splitter, range.worst, result.best_part(range.worst))
+      and range.harm.units == gain(prices, splitter, range.worst, result.best_part(range.worst))
   }
 
   // No split of any amount in a range gains more than its example, or as much lower down.
   claim every range in result.ranges, amount in range.first..=range.last {
     every part in minimum..=amount - minimum {
       gained = gain(prices, splitter, amount, part)
-      if amount < range.worst { gained < range.harm } else { gained <= range.harm }
+      if amount < range.worst { gained < range.harm.units } else { gained <= range.harm.units }
     }
   }
 
@@ -198,8 +262,24 @@ fn find_splits(prices: Schedule, splitter: Splitter, tolerance: Price) -> Splits
 // Both lists count up from the minimum, so `parts` begins with the split of twice the minimum.
 pub type BestSplits { minimum: Int, costs: List<Money>, parts: List<Int> }
 
+// Whether this has the cost and the cheapest split of each covered amount, up to `last`.
+pub spec fn BestSplits.is_for(self, prices: Schedule, splitter: Splitter, last: Int) -> Bool {
+  @minimum == prices.minimum
+    and @costs.size == max(min(last, prices.limit) - prices.minimum + 1, 0)
+    and @parts.size == @costs.size
+    and (every at in 0..@costs.size {
+      @costs[at].units == match splitter {
+        :customer => prices.fee_on(@minimum + at)
+        :agent => -prices.kept_on(@minimum + at, :agent)
+      }
+    })
+    and every total in 0..@costs.size { split.is_cheapest(@costs, total, @parts[total]) }
+}
+
 // Searches for the best split of each amount that the schedule covers, up to `last`.
 pub fn BestSplits.new(prices: Schedule, splitter: Splitter, last: Int) -> BestSplits {
+  claim result.is_for(prices, splitter, last)
+
   count = max(min(last, prices.limit) - prices.minimum + 1, 0)
   costs = List.filled_by(count, at => cost_to(splitter, prices.price(prices.minimum + at)))
   parts = split.cheapest_parts(costs, split.choose_stride(costs))
@@ -208,6 +288,12 @@ pub fn BestSplits.new(prices: Schedule, splitter: Splitter, last: Int) -> BestSp
 
 // It's zero if no split gains anything, or the search didn't cover the amount.
 pub fn BestSplits.gain_at(self, amount: Int) -> Money {
+  claim every prices: Schedule, splitter: Splitter, last: Int {
+    if @is_for(prices, splitter, last) and amount <= last {
+      result.units == size_of(prices, :split(splitter), amount)
+    }
+  }
+
   if amount < 2 * @minimum or amount - @minimum >= @costs.size { return 0 }
   total = amount - 2 * @minimum
   max(@costs[amount - @minimum] - (@costs[@parts[total]] + @costs[total - @parts[total]]), 0)
@@ -224,6 +310,8 @@ pub fn BestSplits.with_ranges(take self, found: [Range]) -> Splits {
 
 // What the splitter gains by this one split, whether or not it's the best.
 pub fn gain_by(prices: Schedule, splitter: Splitter, amount: Int, part: Int) -> Money {
+  claim result.units == gain(prices, splitter, amount, part)
+
   cost_to(splitter, prices.price(amount))
     - (cost_to(splitter, prices.price(part)) + cost_to(splitter, prices.price(amount - part)))
 }

@@ -21,6 +21,8 @@ pub fn find(
   tolerance: Money,
   harm_at: pure fn(Int) -> Money,
 ) -> List<Range> {
+  // The harm was worked out at every amount, so callers' proofs can use the claims of `harm_at`.
+  claim every amount in first..=last { measure(harm_at, amount) returns _ }
   claim every amount in first..=last {
     if harm_at(amount) > tolerance { is_reported(result, amount) }
   }
@@ -44,7 +46,7 @@ pub fn find(
 
   var found = List<Range>()
   for amount in first..last + 1 {
-    harm = harm_at(amount)
+    harm = measure(harm_at, amount)
     if harm <= tolerance { continue }
     if edit found.last() is some(open) and open.last == amount - 1 {
       open.last = amount
@@ -59,6 +61,9 @@ pub fn find(
 
   found
 }
+
+// A claim can say that a named function returns, but can't say that of a callback.
+fn measure(harm_at: pure fn(Int) -> Money, amount: Int) -> Money { harm_at(amount) }
 
 pub fn count_amounts(ranges: [Range]) -> Int {
   // No amount is counted twice or missed.

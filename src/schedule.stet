@@ -178,6 +178,26 @@ spec fn figures(prices: Schedule, amount: Int) -> Figures {
   known
 }
 
+// These give a withdrawal's figures in kobo, for claims. Unlike `price`, they can't overflow.
+pub spec fn Schedule.fee_on(self, amount: Int) -> Int {
+  opaque
+
+  figures(self, amount).fee
+}
+
+pub spec fn Schedule.charged_on(self, amount: Int, kind: Kind) -> Int {
+  opaque
+
+  total_of(@charges, kind, figures(self, amount))
+}
+
+pub spec fn Schedule.kept_on(self, amount: Int, party: Party) -> Int {
+  opaque
+
+  known = figures(self, amount)
+  paid_to(@charges, party, known) - paid_by(@charges, party, known)
+}
+
 // Whether each of `charges` is counted once, under its own kind, and is taken from its own payer.
 spec fn Breakdown.accounts_for(self, charges: [Charge], known: Figures) -> Bool {
   @fee.units == known.fee
@@ -255,6 +275,13 @@ pub fn Schedule.price(self, amount: Int) -> Breakdown {
   claim every party: Party {
     result.kept_by(party).units == paid_to(@charges, party, known) - paid_by(@charges, party, known)
   }
+
+  claim result.fee.units == @fee_on(amount)
+    and result.tax.units == @charged_on(amount, :tax)
+    and result.costs.units == @charged_on(amount, :cost)
+    and result.agent.units == @kept_on(amount, :agent)
+    and result.supervisor.units == @kept_on(amount, :supervisor)
+    and result.margin.units == @kept_on(amount, :company)
 
   // Nobody loses money unless the schedule has them pay for something.
   claim every party: Party {
