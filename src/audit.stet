@@ -43,6 +43,11 @@ pub fn Findings.splits(self, splitter: Splitter) -> read Splits {
 }
 
 pub fn Findings.is_empty(self) -> Bool {
+  claim result == every problem: Problem { @of(problem).is_empty() }
+
+  prove @of(:jump) == @jumps
+  prove every party: Party { @of(:loss(party)) == @losses(party) }
+  prove every splitter: Splitter { @of(:split(splitter)) == @splits(splitter).ranges }
   Party.all.all(party => @losses(party).is_empty())
     and @jumps.is_empty()
     and Splitter.all.all(splitter => @splits(splitter).ranges.is_empty())
@@ -150,6 +155,19 @@ pub fn examine(prices: Schedule, tolerances: Tolerances = Tolerances {}) -> Find
     jumps: find_jumps(prices, tolerances.jump),
     customer_splits: find_splits(prices, :customer, tolerances.gain),
     agent_splits: find_splits(prices, :agent, tolerances.gain),
+  }
+}
+
+// check warns just where a problem's size is beyond the tolerance, which is what compare goes by.
+pub proof fn warns_by_size(
+  prices: Schedule,
+  tolerances: Tolerances,
+  problem: Problem,
+  amount: Int,
+) {
+  claim if examine(prices, tolerances) returns found {
+    is_reported(found.of(problem), amount)
+      == (size_of(prices, problem, amount) > tolerances.of(problem))
   }
 }
 

@@ -94,6 +94,10 @@ fn load_withdrawals(file: cli.File) -> List<Amount> {
 }
 
 fn compare(prices: Comparison, options: Check, amounts: List<Amount>?) -> Outcome {
+  // The verdict goes by the warnings alone, and so not by the withdrawals or who is worse off.
+  spec allowed = audit.Tolerances { jump: options.jump.price, gain: options.gain.price }
+  claim result.exit_code == if prices.is_no_worse(allowed) { 0 } else { 1 }
+
   tolerances = audit.Tolerances { jump: options.jump.price, gain: options.gain.price }
   found = prices.new_or_worse(tolerances)
   var output = report.changes(prices, found, tolerances, options.all)

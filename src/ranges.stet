@@ -4,6 +4,13 @@ import ./money { Money }
 // `worst` is the lowest amount at which the harm is greatest, and `harm` is what it comes to there.
 pub data Range { first: Int, last: Int, worst: Int, harm: Money }
 
+// Whether `worst` and `harm` are right, if `kobo_at` gives the harm at each amount.
+pub spec fn Range.shows_worst(self, kobo_at: fn(Int) -> Int) -> Bool {
+  @first <= @worst <= @last and kobo_at(@worst) == @harm.units and every amount in @first..=@last {
+    if amount < @worst { kobo_at(amount) < @harm.units } else { kobo_at(amount) <= @harm.units }
+  }
+}
+
 pub spec fn is_reported(ranges: [Range], amount: Int) -> Bool {
   any range in ranges { range.first <= amount <= range.last }
 }

@@ -15,6 +15,13 @@ pub type Sums {
   claim @fee == @tax + @costs + @agent + @supervisor + @margin
 
 pub fn Sums.of(withdrawal: Breakdown) -> Sums {
+  claim result.fee == withdrawal.fee.units
+    and result.tax == withdrawal.tax.units
+    and result.costs == withdrawal.costs.units
+    and result.agent == withdrawal.agent.units
+    and result.supervisor == withdrawal.supervisor.units
+    and result.margin == withdrawal.margin.units
+
   var sums = Sums {}
   sums.add(withdrawal)
   sums
@@ -32,8 +39,20 @@ fn Sums.add(edit self, withdrawal: Breakdown) {
 // Some withdrawals under one schedule. `at_a_loss` counts those on which the company loses money.
 pub data Total { sums: Sums, at_a_loss: Int }
 
-// Each withdrawal is priced and rounded alone.
+// Whether each of `amounts` is counted once, and is priced and rounded alone.
+spec fn Total.is_of(self, prices: Schedule, amounts: [Amount]) -> Bool {
+  @sums.fee == amounts.sum(amount => prices.fee_on(amount))
+    and @sums.tax == amounts.sum(amount => prices.charged_on(amount, :tax))
+    and @sums.costs == amounts.sum(amount => prices.charged_on(amount, :cost))
+    and @sums.agent == amounts.sum(amount => prices.kept_on(amount, :agent))
+    and @sums.supervisor == amounts.sum(amount => prices.kept_on(amount, :supervisor))
+    and @sums.margin == amounts.sum(amount => prices.kept_on(amount, :company))
+    and @at_a_loss == amounts.count(amount => prices.kept_on(amount, :company) < 0)
+}
+
 fn total_under(prices: Schedule, amounts: [Amount]) -> Total {
+  claim result.is_of(prices, amounts)
+
   var sums = Sums {}, at_a_loss = 0
   for amount in amounts {
     withdrawal = prices.price(amount)
@@ -48,6 +67,15 @@ pub data Totals { counted: Int, left_out: Int, current: Total, proposed: Total }
 
 // A withdrawal is left out of both totals unless both schedules cover it.
 pub fn add_up(prices: Comparison, amounts: [Amount]) -> Totals {
+  spec shared = amounts.filter(amount => prices.compares(amount))
+  claim result.counted == shared.size
+  claim result.left_out == amounts.count(amount => not prices.compares(amount))
+  claim result.current.is_of(prices.current, shared)
+    and result.proposed.is_of(prices.proposed, shared)
+
+  // No withdrawal is lost or counted twice.
+  claim result.counted + result.left_out == amounts.size
+
   compared = amounts.filter(amount => prices.first <= amount <= prices.last)
   Totals {
     counted: compared.size,
@@ -58,6 +86,13 @@ pub fn add_up(prices: Comparison, amounts: [Amount]) -> Totals {
 }
 
 pub fn Totals.change(self) -> Sums {
+  claim @current.sums.fee + result.fee == @proposed.sums.fee
+    and @current.sums.tax + result.tax == @proposed.sums.tax
+    and @current.sums.costs + result.costs == @proposed.sums.costs
+    and @current.sums.agent + result.agent == @proposed.sums.agent
+    and @current.sums.supervisor + result.supervisor == @proposed.sums.supervisor
+    and @current.sums.margin + result.margin == @proposed.sums.margin
+
   was = @current.sums
   now = @proposed.sums
   Sums {
