@@ -148,7 +148,7 @@ pub fn examine(prices: Schedule, tolerances: Tolerances = Tolerances {}) -> Find
     result.splits(splitter) == find_splits(prices, splitter, tolerances.gain)
   }
 
-  Findings {
+  found = Findings {
     company_losses: find_losses(prices, :company),
     agent_losses: find_losses(prices, :agent),
     supervisor_losses: find_losses(prices, :supervisor),
@@ -156,6 +156,18 @@ pub fn examine(prices: Schedule, tolerances: Tolerances = Tolerances {}) -> Find
     customer_splits: find_splits(prices, :customer, tolerances.gain),
     agent_splits: find_splits(prices, :agent, tolerances.gain),
   }
+
+  // Any one warning shows that the schedule isn't sound. Taken together, they need a long search.
+  prove found.jumps.is_empty() or not is_sound(prices, tolerances)
+  prove every party: Party {
+    found.losses(party).is_empty() or not is_sound(prices, tolerances)
+  }
+
+  prove every splitter: Splitter {
+    found.splits(splitter).ranges.is_empty() or not is_sound(prices, tolerances)
+  }
+
+  found
 }
 
 // check warns just where a problem's size is beyond the tolerance, which is what compare goes by.

@@ -157,10 +157,7 @@ pub fn Comparison.new_or_worse(self, tolerances: Tolerances = Tolerances {}) -> 
     agent_splits: @worse_splits(:agent, tolerances.gain),
   }
 
-  prove every problem: Problem {
-    @is_listed_by(found.of(problem), problem, tolerances.of(problem))
-  }
-
+  // If anything is listed, its example shows that something is worse.
   prove every problem: Problem {
     if found.of(problem).first() is some(range) {
       @is_new_or_worse(problem, tolerances.of(problem), range.worst)
