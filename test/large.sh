@@ -1,5 +1,5 @@
 #!/bin/sh
-# Audits two million amounts. Trying every pair of them would take far longer than the time allowed.
+# Audits and compares two million amounts. Trying every pair would take far longer than is allowed.
 set -eu
 
 cat > prices <<END
@@ -14,15 +14,31 @@ cost switch
 commission agent: 40% of net fee
 END
 
-code=0
-timeout 120 "$PROGRAM" check prices > out || code=$?
-test "$code" = 1
+# Runs the program, which should warn of something, and saves its report in the file out.
+expect_warning() {
+  code=0
+  timeout 120 "$PROGRAM" "$@" > out || code=$?
+  test "$code" = 1
+}
 
-for line in \
+expect_lines() {
+  for line in "$@"; do
+    grep -qxF -- "$line" out || { echo "expected '$line', but got: $(cat out)"; exit 1; }
+  done
+}
+
+expect_warning check prices
+expect_lines \
   'Losses for the company: 1 amount in 1 range' \
   '  ₦2,000,000: at ₦2,000,000 the company loses ₦1,627.91' \
   '  ₦1,000,001: from ₦1,000,000 to ₦1,000,001 the fee goes ₦15,000.00 → ₦15,500.02' \
   'Splits that cost the customer less: 1,000,000 amounts in 1 range'
-do
-  grep -qxF -- "$line" out || { echo "expected '$line', but got: $(cat out)"; exit 1; }
-done
+
+sed 's/500 + /400 + /' prices > earlier
+expect_warning compare earlier prices
+expect_lines \
+  'Worse for the customer: 1,000,000 amounts in 1 range' \
+  'Losses for the company (new or worse): none' \
+  '    was ₦400.02, now ₦500.02' \
+  'Splits that cost the customer less (new or worse): 1,000,000 amounts in 1 range' \
+  '    was ₦400.00, now ₦500.00'
