@@ -21,10 +21,12 @@ That's from [this report](examples/withdrawals.report) on [this schedule](exampl
     tmp/main check examples/withdrawals.fees
     tmp/main check examples/withdrawals.fees --all --jump 20 --gain 1
     tmp/main explain examples/withdrawals.fees 10,000
+    tmp/main compare examples/today.fees examples/withdrawals.fees --withdrawals examples/morning.txt
 
-`check` is the audit, and `explain` lists every charge on one amount.
+`check` is the audit, `explain` lists every charge on one amount, and `compare` shows
+[what new prices would make worse](#comparing-prices).
 
-| Option of `check` | Meaning |
+| Option of `check` and `compare` | Meaning |
 |-|-|
 | `--all` | List every range. Without it, each section counts them all and lists the worst five. |
 | `--jump NAIRA` | Report only jumps of more than this. It's 5 unless you say. |
@@ -37,6 +39,53 @@ On four cores, a limit of ₦100,000 takes under a second. Above that the time d
 and can grow with the square of the limit. At ₦1,000,000, simple ones take 1 to 4 seconds. A few
 uncapped ones such as 0.75%, 0.33% and 33% take 20 to 40 seconds, and rates with four decimal places
 80 seconds. A limit of ₦10,000,000 takes 230 to 500 MB, and `--all` can take several times that.
+
+## Comparing prices
+
+`compare OLD NEW` takes today's schedule and a proposed one. These lines are from
+[the report](examples/comparison.report) of the command above:
+
+    Compared every whole-naira amount from ₦100 to ₦50,000.
+    Only the new schedule covers ₦50,001 to ₦100,000.
+
+    Worse for the agent: 14,996 amounts in 1 range
+      ₦5,005 to ₦20,000: at ₦19,843 by ₦47.00
+        old: fee ₦397.00 = tax ₦27.70 + costs ₦188.91 + agent ₦70.31 + supervisor ₦22.00 + margin ₦88.08
+        new: fee ₦298.00 = tax ₦20.79 + costs ₦188.91 + agent ₦23.31 + supervisor ₦15.00 + margin ₦49.99
+
+    Losses for the company (new or worse): 552 amounts in 2 ranges
+      ₦10,000 to ₦10,533: at ₦10,000 the company loses ₦5.47
+        fee ₦150.00 = tax ₦10.47 + costs ₦120.00 + agent ₦10.00 + supervisor ₦15.00 + margin -₦5.47
+        was ₦0.00, now ₦5.47
+
+    Totals for 9 withdrawals
+      old: fee ₦2,100.00 = tax ₦146.51 + costs ₦991.50 + agent ₦370.00 + supervisor ₦163.00 + margin ₦428.99
+      new: fee ₦1,763.00 = tax ₦123.02 + costs ₦991.50 + agent ₦253.00 + supervisor ₦156.00 + margin ₦239.48
+      change: fee -₦337.00 = tax -₦23.49 + costs ₦0.00 + agent -₦117.00 + supervisor -₦7.00 + margin -₦189.51
+      At a loss for the company: was 0, now 4
+      Left out: 1 withdrawal outside the compared amounts
+
+- **Who is worse off.** Four sections list where the customer pays more, or the company, the agent or
+  the supervisor keeps less, even by a kobo. They look at the amounts that both schedules cover.
+- **New or worse warnings.** The six sections of `check` follow, for every amount of NEW. An amount
+  is listed if `check` would warn of it, and its loss, jump or best split's gain is larger than under
+  OLD. A jump's size is its largest change, in the fee or in what anyone keeps. OLD's figure goes by
+  OLD's own minimum and limit, and counts even if it's within the tolerance. It's ₦0.00 where OLD has
+  no such problem, or doesn't cover the amount.
+- **Totals.** `--withdrawals FILE` adds up real withdrawals under both schedules, each priced and
+  rounded alone. Those that weren't compared enter neither total, and are counted as left out. FILE
+  has one whole-naira amount from ₦1 to ₦1,000,000,000 on each line, in any order and with any
+  repeats. Its figures, comments, blank lines and line endings are as in a schedule.
+
+In every section, the worst amount or range is the one that got worse by most, and ties go to the
+lower.
+
+The exit code is 1 if any warning is new or worse, and otherwise 0. Being worse off isn't a warning,
+and FILE never changes the verdict. It's 2 for the first of these: `check` would refuse OLD, or NEW;
+they share no amount; or FILE can't be read or has a bad line. Lost output is as in `check`.
+
+A comparison takes about twice the time of checking NEW, or longer if OLD's rates are the slower
+kind, and up to twice the memory. A million withdrawals add under a second and about 40 MB.
 
 ## Writing a schedule
 
@@ -90,8 +139,8 @@ another tax. Taxes `of fee` or `of amount` stay out of it.
 ## What's proved, and what's tested
 
 Apart from the first, the proofs begin with the bands and formulas that were read from the file.
-They end with the findings and the exit code, before anything is printed, and hold for every
-schedule on which the audit finishes.
+They end with the findings, the totals and the exit code, before anything is printed, and hold for
+every schedule on which the command finishes.
 
 - **The amounts.** Once the fee or a charge has been read, reading another line never changes the
   minimum or the limit.
@@ -115,20 +164,37 @@ schedule on which the audit finishes.
   amounts counts each one once. When they're cut down, none that's left out is worse than one that's
   kept.
 - **The verdict** of `check` is 0 if there's nothing to warn of, and otherwise 1.
+- **Who is worse off.** `compare` takes the amounts that both schedules cover, and puts each other
+  amount down to the schedule that covers it. Of the compared amounts, it finds just those where the
+  customer pays more or a party keeps less. Each range's example is the one that's worse by most, or
+  the lowest of those that tie, and its difference is the true one.
+- **New or worse warnings.** `compare` finds just the amounts where `check` would warn of NEW and the
+  loss, jump or best gain is larger than under OLD. Each range's example is the one that grew most,
+  or the lowest of those that tie. Its increase is the true one, and its split is the best under NEW.
+  Its verdict is 1 if there's any such amount and otherwise 0, whatever the withdrawals. So unchanged
+  prices always pass, and a warning that `check` gives only for NEW never does.
+- **Totals.** Every withdrawal that was read is counted once, in both totals or as left out. Each
+  total is the sum of those withdrawals' own figures, the counts at a loss are right, and the change
+  is new less old. In all three, the fee equals its tax, costs, commissions and margin.
 
 Only tested:
 
 - Reading the command line and the schedule: that each line becomes the band, formula and payer that
   it says, that no line is dropped and no figure ignored, that a misplaced `minimum` or `limit` is
   refused, and that a charge's lowest overlap or gap is the one that's reported.
-- All that's printed: the words and figures of the report, of `explain` and of refusals, which
-  ranges and counts go under which heading, and that the brief report keeps five.
+- Reading the withdrawals: that each line becomes its amount, that none is dropped, and that the
+  first bad one is refused.
+- All that's printed: the words and figures of the reports, of `explain` and of refusals, which
+  ranges and counts go under which heading, and that the brief report keeps five. That includes
+  working out "was" and "now" from an example's increase.
 - That the program exits with its verdict, and exit codes 2 and 3.
 
 test/model.py compares all that `check` and `explain` print with a slow model that tries every pair,
 on 224 random schedules and on copies whose bands are damaged. Most have about 300 amounts or fewer,
-four have up to 10,000, and twenty end at ₦1,000,000,000. test/large.sh checks a few lines of one
-report on two million amounts.
+four have up to 10,000, and twenty end at ₦1,000,000,000. It does the same for `compare` on 224
+random pairs of those sizes, with up to 2,000 withdrawals. test/large.sh checks a few lines of a
+report and a comparison on two million amounts, and test/month.sh the totals of a million
+withdrawals.
 
 Checked at run time: the program stops if its arithmetic would overflow, or if it's about to price
 an amount that's below the minimum or above the limit. Nothing is proved about time or memory.

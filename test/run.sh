@@ -26,11 +26,18 @@ diff "${example%.fees}.report" out
 expect_exit 0 "$PROGRAM" explain "$example" 10,000
 expect_text out 'margin -₦5.47'
 
+examples=$(dirname "$example")
+expect_exit 1 "$PROGRAM" compare "$examples/today.fees" "$example" \
+  --withdrawals "$examples/morning.txt"
+diff "$examples/comparison.report" out
+
 expect_exit 2 "$PROGRAM" explain missing 100
 expect_text err 'no such file or folder'
 
 if [ -w /dev/full ]; then
   expect_exit 3 sh -c '"$0" check "$1" > /dev/full' "$PROGRAM" "$example"
+  expect_text err 'the output is incomplete'
+  expect_exit 3 sh -c '"$0" compare "$1" "$1" > /dev/full' "$PROGRAM" "$example"
   expect_text err 'the output is incomplete'
 fi
 
