@@ -307,7 +307,8 @@ pub spec fn BestSplits.is_for(self, prices: Schedule, splitter: Splitter, last: 
 }
 
 // Searches for the best split of each amount that the schedule covers, up to `last`.
-pub fn BestSplits.new(prices: Schedule, splitter: Splitter, last: Int) -> BestSplits {
+// Without `inline`, checking a simple schedule takes about a fifth longer.
+pub inline fn BestSplits.new(prices: Schedule, splitter: Splitter, last: Int) -> BestSplits {
   claim result.is_for(prices, splitter, last)
 
   count = max(min(last, prices.limit) - prices.minimum + 1, 0)
