@@ -1,7 +1,11 @@
 # Notes
 
 ## Open questions
-None.
+- **Is it right that an average is sometimes not the nearest kobo?** The ticket for `--average` has
+  each figure rounded to the nearest, but then the parts often don't add up to the fee: a fee of
+  ₦1.00 = costs ₦0.50 + margin ₦0.50 over three withdrawals would be ₦0.33 = ₦0.17 + ₦0.17. SPEC.md
+  says that each fee equals its parts to the kobo (rule 1), so that wins, on just those lines: here
+  the margin is ₦0.16. The price is that a part whose total didn't change can show a change of a kobo.
 
 ## Rules that must always hold
 1. Each fee equals its tax, costs, commissions and remaining margin, to the kobo. Every charge that
@@ -17,8 +21,10 @@ None.
 8. `compare` passes over no warning that's new or worse, lists none that's unchanged or better, and
    each of its examples demonstrates its range.
 9. Every withdrawal in the file is counted once, in both totals or as left out.
-10. In the totals and their change, the fee equals its tax, costs, commissions and margin, to the
-    kobo.
+10. In the totals, the averages and their changes, the fee equals its tax, costs, commissions and
+    margin, to the kobo.
+11. Every old or new average is less than a kobo from the exact one, however large the totals are.
+12. `--average` only adds its section. The rest of the report and the verdict are as without it.
 
 ## Other rules
 - The fee is all that the customer pays. No tax is charged on top of it.
@@ -57,3 +63,8 @@ None.
   another party, or a gain that comes from another split, is listed only if it's larger.
 - The file of withdrawals is UTF-8 text, and a line that isn't is a bad line, even in a comment.
 - The totals are exact however large they are, and the file may have any number of lines.
+- An average is a total over the number of withdrawals in the totals, to the nearest kobo, with a half
+  going away from zero. If the parts then miss the fee, one part for each kobo that's missing or over
+  is rounded the other way: those that were closest to going that way, and of those that tie, the
+  later in the line. The fee is always the nearest, and the change is of the averages as they're shown.
+- `--average` without `--withdrawals` is refused before any file is read.
