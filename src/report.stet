@@ -134,9 +134,7 @@ fn differences(prices: Comparison, shows_all: Bool) -> Text {
 
 pub fn withdrawal_totals(found: Totals) -> Text {
   var text = "\nTotals for {found.counted.with_noun("withdrawal")}\n"
-    + "  old: {equation_of_sums(found.current.sums)}\n"
-    + "  new: {equation_of_sums(found.proposed.sums)}\n"
-    + "  change: {equation_of_sums(found.change())}\n"
+    + old_new_and_change(found.current.sums, found.proposed.sums)
     + "  At a loss for the company: was {found.current.at_a_loss.with_commas()}, "
     + "now {found.proposed.at_a_loss.with_commas()}\n"
 
@@ -145,6 +143,12 @@ pub fn withdrawal_totals(found: Totals) -> Text {
   }
 
   text
+}
+
+fn old_new_and_change(was: Sums, now: Sums) -> Text {
+  "  old: {equation_of_sums(was)}\n"
+    + "  new: {equation_of_sums(now)}\n"
+    + "  change: {equation_of_sums(was.change_to(now))}\n"
 }
 
 data SplitWording { title: Text, gain: Text, figures: Text }

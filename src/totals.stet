@@ -36,6 +36,24 @@ fn Sums.add(edit self, withdrawal: Breakdown) {
   @margin += withdrawal.margin.units
 }
 
+pub fn Sums.change_to(self, now: Sums) -> Sums {
+  claim @fee + result.fee == now.fee
+    and @tax + result.tax == now.tax
+    and @costs + result.costs == now.costs
+    and @agent + result.agent == now.agent
+    and @supervisor + result.supervisor == now.supervisor
+    and @margin + result.margin == now.margin
+
+  Sums {
+    fee: now.fee - @fee,
+    tax: now.tax - @tax,
+    costs: now.costs - @costs,
+    agent: now.agent - @agent,
+    supervisor: now.supervisor - @supervisor,
+    margin: now.margin - @margin,
+  }
+}
+
 // Some withdrawals under one schedule. `at_a_loss` counts those on which the company loses money.
 pub data Total { sums: Sums, at_a_loss: Int }
 
@@ -82,25 +100,5 @@ pub fn add_up(prices: Comparison, amounts: [Amount]) -> Totals {
     left_out: amounts.size - compared.size,
     current: total_under(prices.current, compared),
     proposed: total_under(prices.proposed, compared),
-  }
-}
-
-pub fn Totals.change(self) -> Sums {
-  claim @current.sums.fee + result.fee == @proposed.sums.fee
-    and @current.sums.tax + result.tax == @proposed.sums.tax
-    and @current.sums.costs + result.costs == @proposed.sums.costs
-    and @current.sums.agent + result.agent == @proposed.sums.agent
-    and @current.sums.supervisor + result.supervisor == @proposed.sums.supervisor
-    and @current.sums.margin + result.margin == @proposed.sums.margin
-
-  was = @current.sums
-  now = @proposed.sums
-  Sums {
-    fee: now.fee - was.fee,
-    tax: now.tax - was.tax,
-    costs: now.costs - was.costs,
-    agent: now.agent - was.agent,
-    supervisor: now.supervisor - was.supervisor,
-    margin: now.margin - was.margin,
   }
 }

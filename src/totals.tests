@@ -14,7 +14,7 @@ test "a withdrawal that just one schedule covers enters neither total" {
   )
 
   expect found.counted == 3 and found.left_out == 3
-  expect found.change() == Sums { fee: -200, margin: -200 }
+  expect found.current.sums.change_to(found.proposed.sums) == Sums { fee: -200, margin: -200 }
 
   // The company breaks even on ₦10 under the old prices, and on ₦20 under the new.
   expect found.current == Total { sums: Sums { fee: 400, agent: 300, margin: 100 }, at_a_loss: 0 }
