@@ -1,4 +1,5 @@
 // What a change of prices comes to on real withdrawals.
+import arrays
 import ./comparison { Comparison }
 import ./money { Amount }
 import ./schedule { Breakdown, Schedule }
@@ -52,6 +53,37 @@ pub fn Sums.change_to(self, now: Sums) -> Sums {
     supervisor: now.supervisor - @supervisor,
     margin: now.margin - @margin,
   }
+}
+
+// `remainder` is what's left of the total once each withdrawal has had `kobo`. It may be negative.
+data Quotient { kobo: i128, remainder: i128 }
+
+fn divide(total: i128, count: Int) -> Quotient {
+  require count >= 1
+
+  kobo = total.div_round(count, :half_up) else never
+  Quotient { kobo, remainder: total - kobo * count }
+}
+
+// The average of `count` withdrawals. Each figure is the nearest kobo, unless the parts would then
+// miss the fee. In that case, the parts that were closest to rounding the other way do so.
+pub fn Sums.average(self, count: Int) -> Sums {
+  require count >= 1
+
+  fee = divide(@fee, count).kobo
+
+  // Of parts that tie, the first one here gives way.
+  var parts =
+    arrays.map([@margin, @supervisor, @agent, @costs, @tax], total => divide(total, count))
+  while parts.sum(part => part.kobo) != fee {
+    step = (fee - parts.sum(part => part.kobo)).sign()
+    closest = parts.find_max_by(part => step * part.remainder) else never
+    parts[closest].kobo += step
+    parts[closest].remainder -= step * count
+  }
+
+  [margin, supervisor, agent, costs, tax] = arrays.map(parts, part => part.kobo)
+  Sums { fee, tax, costs, agent, supervisor, margin }
 }
 
 // Some withdrawals under one schedule. `at_a_loss` counts those on which the company loses money.
