@@ -25,7 +25,8 @@ data Check {
 
 data Compare {
   withdrawals: cli.File?,  // add up the real withdrawals in this file, one amount on each line
-}
+  average: Bool,           // show what their totals come to per withdrawal
+} where not average or withdrawals is not none, "--average needs --withdrawals FILE"
 
 // A sum on the command line, which is written as in a schedule.
 data Sum { price: Price }
@@ -93,7 +94,12 @@ fn load_withdrawals(file: cli.File) -> List<Amount> {
   withdrawals.read(contents) catch e { mistake("{file.text()}: {e.message}") }
 }
 
-fn compare(prices: Comparison, options: Check, amounts: List<Amount>?) -> Outcome {
+fn compare(
+  prices: Comparison,
+  options: Check,
+  amounts: List<Amount>?,
+  shows_average: Bool,
+) -> Outcome {
   // The verdict goes by the warnings alone, and so not by the withdrawals or who is worse off.
   spec allowed = audit.Tolerances { jump: options.jump.price, gain: options.gain.price }
   claim result.exit_code == if prices.is_no_worse(allowed) { 0 } else { 1 }
@@ -102,7 +108,9 @@ fn compare(prices: Comparison, options: Check, amounts: List<Amount>?) -> Outcom
   found = prices.new_or_worse(tolerances)
   var output = report.changes(prices, found, tolerances, options.all)
   if amounts is some(listed) {
-    output += report.withdrawal_totals(totals.add_up(prices, listed))
+    added_up = totals.add_up(prices, listed)
+    output += report.withdrawal_totals(added_up)
+    if shows_average { output += report.averages(added_up) }
   }
 
   Outcome { output, exit_code: if found.is_empty() { 0 } else { exit_warned } }
@@ -114,7 +122,12 @@ fn run(command: Command) -> Outcome fails Mistake {
     :explain(file, amount) => explain(load(file), amount)
     :compare(old_file, new_file, options, inputs) => {
       prices = load_both(old_file, new_file)
-      compare(prices, options, inputs.withdrawals.map(file => load_withdrawals(file)))
+      compare(
+        prices,
+        options,
+        inputs.withdrawals.map(file => load_withdrawals(file)),
+        inputs.average,
+      )
     }
   }
 }

@@ -145,6 +145,14 @@ pub fn withdrawal_totals(found: Totals) -> Text {
   text
 }
 
+pub fn averages(found: Totals) -> Text {
+  if found.counted == 0 { return "\nAverage per withdrawal: none\n" }
+
+  was = found.current.sums.average(found.counted)
+  now = found.proposed.sums.average(found.counted)
+  "\nAverage per withdrawal\n" + old_new_and_change(was, now)
+}
+
 fn old_new_and_change(was: Sums, now: Sums) -> Text {
   "  old: {equation_of_sums(was)}\n"
     + "  new: {equation_of_sums(now)}\n"
