@@ -440,7 +440,36 @@ def write_withdrawals(rng, amounts):
         file.write(rng.choice(["\n", "\r\n"]).join(lines))
 
 
-def totals(old, new, amounts):
+def average(total, count):
+    """Tries every way to round the parts up or down, and keeps the best that adds up to the fee."""
+    exact = {name: Fraction(kobo, count) for name, kobo in total.items()}
+    nearest = {k: int(x + Fraction(1 if x > 0 else -1, 2)) for k, x in exact.items()}
+    names = ["tax", "costs", "agent", "supervisor", "company"]
+
+    def badness(way):
+        moved = [way[k] != nearest[k] for k in names]
+        return sum(moved), sum(abs(way[k] - exact[k]) for k in names), moved
+
+    choices = itertools.product(*({math.floor(exact[k]), math.ceil(exact[k])} for k in names))
+    ways = [dict(zip(names, parts)) for parts in choices if sum(parts) == nearest["fee"]]
+    best = min(ways, key=badness)
+    tried["parts over the fee", sum(nearest[k] for k in names) - nearest["fee"]] += 1
+    return {"fee": nearest["fee"], **best}
+
+
+def averages(totals, count):
+    if not count:
+        tried["no average"] += 1
+        return "\nAverage per withdrawal: none\n"
+
+    was, now = (average(total, count) for total in totals)
+    return (
+        f"\nAverage per withdrawal\n  old: {equation(was)}\n  new: {equation(now)}\n"
+        f"  change: {equation({k: now[k] - was[k] for k in was})}\n"
+    )
+
+
+def totals(old, new, amounts, shows_average):
     compared = [n for n in amounts if n in old and n in new]
     names = ["fee", "tax", "costs", *PARTIES]
     was, now = ({k: sum(at[n][k] for n in compared) for k in names} for at in [old, new])
@@ -455,6 +484,8 @@ def totals(old, new, amounts):
     tried["left out", min(left_out, 2)] += 1
     if left_out:
         text += f"  Left out: {counted(left_out, 'withdrawal')} outside the compared amounts\n"
+    if shows_average:
+        text += averages([was, now], len(compared))
     return text
 
 
@@ -471,10 +502,11 @@ def compare_comparisons(rng, old, new):
     for options, jump, gain in random_options(rng):
         ending = ""
         if rng.randrange(3):
-            amounts = rng.choices([1, *old, *new, LARGEST], k=rng.choice([0, 1, 9, 2000]))
+            amounts = rng.choices([1, *old, *new, LARGEST], k=rng.choice([0, 1, 2, 9, 2000]))
             write_withdrawals(rng, amounts)
             options = [*options, "--withdrawals", "withdrawals"]
-            ending = totals(old, new, amounts)
+            options += rng.choice([[], ["--average"], ["--average"]])
+            ending = totals(old, new, amounts, "--average" in options)
 
         got = run("compare", "prices", "proposed", *options)
         shows_all = "--all" in options
@@ -544,7 +576,7 @@ for trial, names in [(check, ["prices"]), (check_change, ["prices", "proposed"])
 
 # Each section should have had each shape, and each flaw been both within the limit and above it.
 # Some fees should have included several taxes. Each schedule of a pair should have gone below the
-# other, and above it.
+# other, and above it. The nearest parts of an average should have missed its fee on each side.
 wanted = [
     *itertools.product(range(6), ["empty", "whole", "cut down"]),
     *itertools.product(["overlap", "gap"], [False, True]),
@@ -554,6 +586,8 @@ wanted = [
     *itertools.product(["only"], ["old", "new"], [False, True]),
     *itertools.product(["left out"], range(3)),
     "nothing shared",
+    *itertools.product(["parts over the fee"], [-1, 0, 1]),
+    "no average",
 ]
 for case in wanted:
     assert tried[case], f"no schedule tried {case}"

@@ -30,3 +30,18 @@ Totals for 1,000,000 withdrawals
 END
 
 tail -n 6 out | diff expected -
+
+code=0
+timeout 120 "$PROGRAM" compare old.fees new.fees --withdrawals month.txt --average > averaged \
+  || code=$?
+test "$code" = 1
+
+cat out - > expected <<END
+
+Average per withdrawal
+  old: fee ₦1,000,000,000.00 = tax ₦0.00 + costs ₦0.00 + agent ₦0.01 + supervisor ₦0.00 + margin ₦999,999,999.99
+  new: fee ₦1,000,000,000.00 = tax ₦0.00 + costs ₦100,000,000,000.00 + agent ₦0.01 + supervisor ₦0.00 + margin -₦99,000,000,000.01
+  change: fee ₦0.00 = tax ₦0.00 + costs ₦100,000,000,000.00 + agent ₦0.00 + supervisor ₦0.00 + margin -₦100,000,000,000.00
+END
+
+diff expected averaged
