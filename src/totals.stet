@@ -100,6 +100,8 @@ fn balanced(rounded: [Quotient; 5], fee: Quotient, count: Int) -> [Quotient; 5] 
 
     step = left.sign()
     closest = parts.find_max_by(part => step * part.remainder) else never
+
+    // The remainders lean the way that the parts have to go, so the closest stays within a kobo.
     prove if left > 0 {
       parts.sum(part => part.remainder) > 0
     } else {
