@@ -21,7 +21,8 @@ That's from [this report](examples/withdrawals.report) on [this schedule](exampl
     tmp/main check examples/withdrawals.fees
     tmp/main check examples/withdrawals.fees --all --jump 20 --gain 1
     tmp/main explain examples/withdrawals.fees 10,000
-    tmp/main compare examples/today.fees examples/withdrawals.fees --withdrawals examples/morning.txt
+    tmp/main compare examples/today.fees examples/withdrawals.fees \
+      --withdrawals examples/morning.txt --average
 
 `check` is the audit, `explain` lists every charge on one amount, and `compare` shows
 [what new prices would make worse](#comparing-prices).
@@ -65,6 +66,11 @@ uncapped ones such as 0.75%, 0.33% and 33% take 20 to 40 seconds, and rates with
       At a loss for the company: was 0, now 4
       Left out: 1 withdrawal outside the compared amounts
 
+    Average per withdrawal
+      old: fee ₦233.33 = tax ₦16.28 + costs ₦110.17 + agent ₦41.11 + supervisor ₦18.11 + margin ₦47.66
+      new: fee ₦195.89 = tax ₦13.67 + costs ₦110.17 + agent ₦28.11 + supervisor ₦17.33 + margin ₦26.61
+      change: fee -₦37.44 = tax -₦2.61 + costs ₦0.00 + agent -₦13.00 + supervisor -₦0.78 + margin -₦21.05
+
 - **Who is worse off.** Four sections list where the customer pays more, or the company, the agent or
   the supervisor keeps less, even by a kobo. They look at the amounts that both schedules cover.
 - **New or worse warnings.** The six sections of `check` follow, for every amount of NEW. An amount
@@ -76,13 +82,20 @@ uncapped ones such as 0.75%, 0.33% and 33% take 20 to 40 seconds, and rates with
   rounded alone. Those that weren't compared enter neither total, and are counted as left out. FILE
   has one whole-naira amount from ₦1 to ₦1,000,000,000 on each line, in any order and with any
   repeats. Its figures, comments, blank lines and line endings are as in a schedule.
+- **Averages.** `--average`, which needs `--withdrawals`, ends the report with each total divided by
+  the number of withdrawals in the totals, or with "none" if they hold none. Each figure is the
+  nearest kobo, with a half going away from zero, unless the parts would then miss the fee. Then the
+  parts that were closest to rounding the other way do so, as the old margin of ₦47.6656 does above.
+  The change is the new average less the old, as they're shown, so a part's can be a kobo even where
+  its totals are the same.
 
 In every section, the worst amount or range is the one that got worse by most, and ties go to the
 lower.
 
 The exit code is 1 if any warning is new or worse, and otherwise 0. Being worse off isn't a warning,
-and FILE never changes the verdict. It's 2 for the first of these: `check` would refuse OLD, or NEW;
-they share no amount; or FILE can't be read or has a bad line. Lost output is as in `check`.
+and FILE never changes the verdict. It's 2 for the first of these: `--average` has no
+`--withdrawals`; `check` would refuse OLD, or NEW; they share no amount; or FILE can't be read or
+has a bad line. Lost output is as in `check`.
 
 A comparison takes about twice the time of checking NEW, or longer if OLD's rates are the slower
 kind, and up to twice the memory. A million withdrawals add under a second and about 40 MB.
@@ -139,8 +152,8 @@ another tax. Taxes `of fee` or `of amount` stay out of it.
 ## What's proved, and what's tested
 
 Apart from the first, the proofs begin with the bands and formulas that were read from the file.
-They end with the findings, the totals and the exit code, before anything is printed, and hold for
-every schedule on which the command finishes.
+They end with the findings, the totals, the averages and the exit code, before anything is printed,
+and hold for every schedule on which the command finishes.
 
 - **The amounts.** Once the fee or a charge has been read, reading another line never changes the
   minimum or the limit.
@@ -176,6 +189,10 @@ every schedule on which the command finishes.
 - **Totals.** Every withdrawal that was read is counted once, in both totals or as left out. Each
   total is the sum of those withdrawals' own figures, the counts at a loss are right, and the change
   is new less old. In all three, the fee equals its tax, costs, commissions and margin.
+- **Averages.** When totals of any size are averaged over a count, each figure is less than a kobo
+  from the exact one, and the fee is the nearest kobo. The parts add up to it. They're the nearest
+  too if those add up, and otherwise just one differs for each kobo that's missing or over. The
+  change is new less old, and adds up too. Asking for averages never changes the verdict.
 
 Only tested:
 
@@ -187,14 +204,16 @@ Only tested:
 - All that's printed: the words and figures of the reports, of `explain` and of refusals, which
   ranges and counts go under which heading, and that the brief report keeps five. That includes
   working out "was" and "now" from an example's increase.
+- Which part of an average is rounded the other way, that the report averages the right totals over
+  the right count, and that `--average` leaves the rest of the report alone.
 - That the program exits with its verdict, and exit codes 2 and 3.
 
 test/model.py compares all that `check` and `explain` print with a slow model that tries every pair,
 on 224 random schedules and on copies whose bands are damaged. Most have about 300 amounts or fewer,
 four have up to 10,000, and twenty end at ₦1,000,000,000. It does the same for `compare` on 224
 random pairs of those sizes, with up to 2,000 withdrawals. test/large.sh checks a few lines of a
-report and a comparison on two million amounts, and test/month.sh the totals of a million
-withdrawals.
+report and a comparison on two million amounts, and test/month.sh the totals and averages of
+a million withdrawals.
 
 Checked at run time: the program stops if its arithmetic would overflow, or if it's about to price
 an amount that's below the minimum or above the limit. Nothing is proved about time or memory.

@@ -73,3 +73,8 @@ Totals for 9 withdrawals
   change: fee -₦337.00 = tax -₦23.49 + costs ₦0.00 + agent -₦117.00 + supervisor -₦7.00 + margin -₦189.51
   At a loss for the company: was 0, now 4
   Left out: 1 withdrawal outside the compared amounts
+
+Average per withdrawal
+  old: fee ₦233.33 = tax ₦16.28 + costs ₦110.17 + agent ₦41.11 + supervisor ₦18.11 + margin ₦47.66
+  new: fee ₦195.89 = tax ₦13.67 + costs ₦110.17 + agent ₦28.11 + supervisor ₦17.33 + margin ₦26.61
+  change: fee -₦37.44 = tax -₦2.61 + costs ₦0.00 + agent -₦13.00 + supervisor -₦0.78 + margin -₦21.05

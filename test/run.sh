@@ -28,7 +28,7 @@ expect_text out 'margin -₦5.47'
 
 examples=$(dirname "$example")
 expect_exit 1 "$PROGRAM" compare "$examples/today.fees" "$example" \
-  --withdrawals "$examples/morning.txt"
+  --withdrawals "$examples/morning.txt" --average
 diff "$examples/comparison.report" out
 
 expect_exit 2 "$PROGRAM" explain missing 100
