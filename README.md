@@ -151,48 +151,49 @@ another tax. Taxes `of fee` or `of amount` stay out of it.
 
 ## What's proved, and what's tested
 
-Apart from the first, the proofs begin with the bands and formulas that were read from the file.
-They end with the findings, the totals, the averages and the exit code, before anything is printed,
-and hold for every schedule on which the command finishes.
+These rules are proved for every schedule on which the command finishes. They're about the schedule
+as it was read, and the figures before they're printed. Reading and printing are only tested, apart
+from the first rule, so use `explain` to see that each charge and its payer were read as you meant.
 
 - **The amounts.** Once the fee or a charge has been read, reading another line never changes the
   minimum or the limit.
 - **Bands.** A schedule has exactly one band of the fee and of each charge for every amount from its
   minimum to its limit, and an amount is priced by that band. Bands are refused only if they really
-  overlap or leave a gap, and the amounts and the overlapping lines that are found show it.
+  overlap or leave a gap, and the amounts and overlapping lines found at fault are the right ones.
 - **Each charge** is its flat part plus its percentage, worked out exactly, rounded once in the way
   that was asked for, and then held between its min and its cap. The percentage is of the figure in
-  the table above, and never of one that depends on it.
+  the table above, and is zero if that figure is below zero.
 - **Taxes included in a fee** are all worked out on one untaxed price, from the total of their rates
   on that amount. If they're plain percentages that are rounded down, together they never come to
   more than the fee. The order of the taxes, or of any other charges, changes no figure.
 - **Each fee** equals its tax, costs, commissions and margin, to the kobo. Every charge is counted
   once, under its own kind, and is taken from the party who pays it. So nobody loses money unless
   the schedule has them pay for something.
-- **Warnings.** The audit finds every loss, and every jump and split beyond its tolerance, and every
-  amount in a range has that problem. Each range's example is the worst amount in it, or the lowest
-  of those that tie, and the loss, jump or gain found there is the true one. No other split of that
-  amount gains more.
-- **Ranges** are in order, apart from each other and as long as they can be, and counting their
-  amounts counts each one once. When they're cut down, none that's left out is worse than one that's
-  kept.
+- **Warnings.** The audit finds every loss, every jump of more than `--jump`, and every amount where
+  a split in two gains more than `--gain`. Every amount in a range has that problem. Splits into
+  three or more aren't examined, and can gain more.
+- **Examples.** Each range's example is its worst amount, or the lowest of those that tie, and its
+  figure is the true one. In a comparison, the worst is the one that got worse by most. An example
+  of a split is the best way to split that amount in two, which in a comparison means under NEW.
+- **Ranges** are in order and as long as they can be, and no amount is counted twice. When just the
+  worst few are kept, none that's left out is worse than those.
 - **The verdict** of `check` is 0 if there's nothing to warn of, and otherwise 1.
-- **Who is worse off.** `compare` takes the amounts that both schedules cover, and puts each other
-  amount down to the schedule that covers it. Of the compared amounts, it finds just those where the
-  customer pays more or a party keeps less. Each range's example is the one that's worse by most, or
-  the lowest of those that tie, and its difference is the true one.
+- **Who is worse off.** Of the amounts that both schedules cover, `compare` finds just those where
+  the customer pays more or a party keeps less. It also finds the amounts that only OLD covers, and
+  those that only NEW does.
 - **New or worse warnings.** `compare` finds just the amounts where `check` would warn of NEW and the
-  loss, jump or best gain is larger than under OLD. Each range's example is the one that grew most,
-  or the lowest of those that tie. Its increase is the true one, and its split is the best under NEW.
-  Its verdict is 1 if there's any such amount and otherwise 0, whatever the withdrawals. So unchanged
-  prices always pass, and a warning that `check` gives only for NEW never does.
+  loss, jump or best gain is larger than under OLD. Only the size counts, so a jump that changes
+  direction or falls on someone else isn't found unless it's larger too.
+- **The verdict** of `compare` is 1 if any warning is new or worse, and otherwise 0, whatever the
+  withdrawals and with or without `--average`. So a schedule compared with itself always passes, but
+  the same prices with a higher limit or a lower minimum may not.
 - **Totals.** Every withdrawal that was read is counted once, in both totals or as left out. Each
-  total is the sum of those withdrawals' own figures, the counts at a loss are right, and the change
-  is new less old. In all three, the fee equals its tax, costs, commissions and margin.
-- **Averages.** When totals of any size are averaged over a count, each figure is less than a kobo
-  from the exact one, and the fee is the nearest kobo. The parts add up to it. They're the nearest
-  too if those add up, and otherwise just one differs for each kobo that's missing or over. The
-  change is new less old, and adds up too. Asking for averages never changes the verdict.
+  total is the sum of those withdrawals' own figures, and the counts at a loss are right.
+- **Averages.** However large a total is, its average is less than a kobo from the exact one. The
+  average fee is the nearest kobo. So are its parts, except that as few as possible are rounded the
+  other way to make them add up to it.
+- **Totals, averages and their changes add up.** In each, the fee equals its tax, costs, commissions
+  and margin. A change is the exact difference between two totals, or two averages.
 
 Only tested:
 
@@ -204,8 +205,9 @@ Only tested:
 - All that's printed: the words and figures of the reports, of `explain` and of refusals, which
   ranges and counts go under which heading, and that the brief report keeps five. That includes
   working out "was" and "now" from an example's increase.
-- Which part of an average is rounded the other way, that the report averages the right totals over
-  the right count, and that `--average` leaves the rest of the report alone.
+- That the report averages the right totals over the right count, and takes each change as new less
+  old. Also which part of an average is rounded the other way, and that `--average` leaves the rest
+  of the report alone.
 - That the program exits with its verdict, and exit codes 2 and 3.
 
 test/model.py compares all that `check` and `explain` print with a slow model that tries every pair,
