@@ -61,3 +61,55 @@ Each of these follows README.md, NOTES.md or common practice, but could mislead 
 - **An average isn't always the nearest kobo,** though the ticket asks for that. This is the open
   question in NOTES.md. On three withdrawals, I saw the agent's total stay at ₦0.02 while its average
   went from ₦0.00 to ₦0.01, because a tax was dropped.
+
+## 2027-01-07, a second review, at 5d833ab
+
+Tried, on the built program, where the review above didn't look:
+- Time, on 369 random schedules with everyday rates and a limit of ₦300,000, and on six of the
+  slowest again at ₦1,000,000. One report at that size had its splits checked by trying every pair.
+- Large inputs: 100,000 bands, 300 costs, 200 taxes at the largest figures, 12 million withdrawals,
+  a report of 330 MB, a simple limit of ₦100,000,000 (29 seconds and 2.3 GB), and an OLD whose limit
+  is ₦1,000,000,000. None panicked.
+- About 100 more odd lines in a schedule, mostly payers, quotes, figures and invisible characters.
+- About 45 ways of running it: links, odd file names, slow pipes, its own output as input, closed
+  streams, limits on files, one core and misused options. Also the owner's 22 cases, which all pass.
+
+I found no wrong figure. The two bugs above are still open.
+
+### Bugs
+
+**3. Everyday rates can take minutes, where trying every pair takes seconds.** Save this as old.fees,
+and as new.fees with `fee: 90 +` in place of `fee: 100 +`:
+
+    limit: 1,000,000
+    fee: 100 + 0.65% of amount, round down to 1
+    tax VAT: 7.5% included in fee
+    cost switch: 0.33% of amount, cap 1,000
+    cost cash paid by agent: 0.1% of amount
+    commission agent: 33% of net fee
+    commission supervisor paid by agent: 15% of agent commission, round to nearest 1
+
+- Right: an answer in seconds. Staff audit up to this limit, and no rate has more than two decimal
+  places. README.md gives 20 to 40 seconds for such rates, and 80 only for four decimal places. On
+  the same four cores, a short C program that tries every split for both the customer and the agent
+  took 10 to 15 seconds, and found the same number of amounts and ranges, and the same worst gain.
+- Seen: `check old.fees` took 77 seconds, and `compare old.fees new.fees` took 151, with nothing
+  printed until the end. Two more of the six slow schedules took 83 and 86 seconds to check. The
+  machine isn't the cause, since a schedule with README.md's 0.75%, 0.33% and 33% took 11 seconds,
+  and one with four decimal places took 72. At a limit of ₦100,000, old.fees takes 0.6 seconds.
+
+### For the owner to decide
+
+The schedules here begin with the first four lines of bug 1.
+
+- **Bug 1 also happens without quotes.** `cost POS #2 paid by agent`, with bug 1's bands below it, is
+  billed to the company, and `check` passes. Here the `#` does begin a comment, so a fix for quoted
+  names alone would leave this as it is.
+- **"At a loss" counts only the company,** as the ticket asked. Raise `cost POS paid by agent` from 20
+  to 50, and the agent loses money on every withdrawal in the file, but the totals' only count is
+  "was 0, now 0". The section of losses for the agent does list those amounts.
+- **A schedule that's cut short can pass.** If a last line of `cost switch: 100` loses its final digit
+  and its line ending, a loss of ₦30.00 on every amount becomes exit code 0. Refusing a last line with
+  no ending would catch that, but some editors save files that way.
+- **Names that look alike are both charged.** `cost switch` is accepted beside `cost “switch”` in
+  curly quotes, or beside a copy that ends in a zero-width space. In straight quotes it's refused.
