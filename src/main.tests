@@ -976,3 +976,58 @@ test "check and explain take no --average" with scenarios {
     expect got.exit_code == 2 and got.stdout == "" and got.stderr.contains("--average")
   })
 }
+
+const thousands = "minimum: 1,000\nlimit: 1,999\nfee: 100\ncommission agent: 30\n"
+
+const hash_in_quotes = `a "#" can't follow a quote that isn't closed: `
+  + "leave it out of the name, or close the quote before the comment"
+
+const hash_before_digit = `a "#" can't come just before a digit: write ₦ for naira, `
+  + "leave it out of a name, or put a space after it to begin a comment"
+
+test "a # in a name doesn't hide who pays" with scenarios {
+  (name, message) = each(
+    (`"POS #2"`, hash_in_quotes),
+    (`"POS #B"`, hash_in_quotes),
+    ("“POS #B”", hash_in_quotes),
+    ("POS #2", hash_before_digit),
+  )
+
+  prices = "{thousands}cost {name} paid by agent\n  up to 1,500: 50\n  from 1,501: 50\n"
+  run_on(prices, "check prices", got => { expect got == refused("prices: line 5: {message}") })
+}
+
+test "a # that's typed for ₦ doesn't hide a withdrawal" with scenarios {
+  run_compare_on("1,000\n#1,500\n", thousands, thousands, "--withdrawals day.txt", got => {
+    expect got == refused("day.txt: line 2: {hash_before_digit}")
+  })
+}
+
+test "any other # begins a comment, and charges with different names all count" with scenarios {
+  prices = """
+    #Proposed prices
+    minimum: 1,000
+    limit: 1,999#top
+    fee: 100  # was #90
+    commission agent: 30
+    #cost switch: 500
+    tax: 5
+    cost: 10
+    cost "POS 1": 15
+    cost "POS 2" paid by agent  # the "POS #2" rental
+      up to 1,500: 20
+      from 1,501: 20
+    """
+  day = "# 5,000 was reversed\n1,000 # till #2\n₦1,500\n"
+  ending = """
+    Totals for 2 withdrawals
+      old: fee ₦200.00 = tax ₦10.00 + costs ₦90.00 + agent ₦20.00 + supervisor ₦0.00 + margin ₦80.00
+      new: fee ₦200.00 = tax ₦10.00 + costs ₦90.00 + agent ₦20.00 + supervisor ₦0.00 + margin ₦80.00
+      change: fee ₦0.00 = tax ₦0.00 + costs ₦0.00 + agent ₦0.00 + supervisor ₦0.00 + margin ₦0.00
+      At a loss for the company: was 0, now 0
+
+    """
+  run_compare_on(day, prices, prices, "--withdrawals day.txt", got => {
+    expect got.exit_code == 0 and got.stderr == "" and got.stdout.ends_with(ending)
+  })
+}
