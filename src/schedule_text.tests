@@ -133,6 +133,36 @@ test "no other wording moves a cost to another payer" (payer: Party, lead: Wordi
 
 expect complaint("limit: 5\nfee: 1\ncommission agent: 0\ncost prepaid by card: 1") == "accepted"
 
+// With its bands below it, a heading that has lost its end still makes sense.
+fn expect_banded_paid_or_refused(name: Str) {
+  expect_paid_or_refused(" {name} paid by agent\nfrom 1", :agent)
+}
+
+test "nothing in a name in quotes moves a cost to another payer" (before: Wording, after: Wording) {
+  (open, close) = each((`"`, `"`), ("“", "”"), ("”", "”"), ("„", "“"))
+  for code in 0..128 {
+    name = "{before}{Char(u8(code))}{after}"
+
+    // Any of these would end the name.
+    if name.chars.any(key => key is '"' | '“' | '”' | '„' | '\n') { continue }
+    expect_banded_paid_or_refused("{open}{name}{close}")
+  }
+}
+
+test "no sign before a number in a name moves a cost to another payer" (number: Amount) {
+  space = each("", " ")
+  for code in 0..128 {
+    expect_banded_paid_or_refused("{space}{Char(u8(code))}{number}")
+  }
+}
+
+test "a comment may hold anything, and changes nothing" (remark: Text) {
+  line = each("", "fee: 5", `cost "POS 2" paid by agent`, "cost “cash”: 5", `cost "a" "b"`)
+  comment = "#{each(" ", "#", "x", "₦", `"`)}{remark}"
+  if comment.chars.any(is_unusual_break) { return }
+  expect read_line("{line}{each("", "  ")}{comment}") == line
+}
+
 // All that a schedule's figures can set, or none if it's refused.
 fn terms_of(text: Str) -> (Int, Int, Tariff, List<Tariff>)? {
   parsed = read(text) catch _ { return none }

@@ -34,3 +34,12 @@ test "every withdrawal that's written is read back once" (amounts: List<Amount>)
   ending = each("\n", "\r\n", " # 5\n\n")
   expect read(amounts.map(amount => money.show_amount(amount)).join(ending)) == amounts
 }
+
+test "no key that's typed for ₦ makes a withdrawal vanish" (amount: Amount) {
+  indent = each("", " ")
+  figure = each("{amount}", amount.with_commas(), "１５００")
+  for code in 0..128 {
+    amounts = read("{indent}{Char(u8(code))}{figure}") catch _ { continue }
+    expect amounts.size == 1
+  }
+}
