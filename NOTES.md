@@ -25,6 +25,7 @@
     margin, to the kobo.
 11. Every old or new average is less than a kobo from the exact one, however large the totals are.
 12. `--average` only adds its section. The rest of the report and the verdict are as without it.
+13. No `paid by` or withdrawal is dropped in silence, except in a comment as README.md defines it.
 
 ## Other rules
 - The fee is all that the customer pays. No tax is charged on top of it.
@@ -47,6 +48,8 @@
   case or spacing, and a min can't be above its cap.
 - A charge's name can't hold the words "paid by", in any case or punctuation, since that's likely to
   be a miswritten payer. Nor can it hold `:` or `#`, even in quotes.
+- For the rule on `#`, a digit is one of any script. A straight quote is closed only by a straight
+  one, and a curly one by any curly one.
 - Lines end with LF or CR LF. Any other line break with text on both sides is refused, even in a
   comment.
 - A schedule is UTF-8 text with its keywords in lower case. Its sums, and those on the command line,

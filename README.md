@@ -127,6 +127,11 @@ A name that has a digit goes in quotes, as in `cost "3G data": 2`, so that a ban
 mistaken for part of it. A tax or a cost whose name mentions the agent or the supervisor has to say
 who pays, as in `cost agent training paid by company: 1`.
 
+A line's first `#` begins a comment, which may hold anything. But the line is refused if that `#` is
+directly followed by a digit, as in `#1,500` or `POS #2`, or comes after a double quote, straight or
+curly, that hasn't been closed. Write ₦ for naira, and leave `#` out of names. **`POS # 2` is still a
+comment** from the `#` on, and so is `POS #B`, so a `paid by` after either isn't read.
+
 The fee and every charge have either one formula, or bands on the lines below. A band includes both
 of its ends. **Bands that overlap or leave a gap stop the audit,** so write `0` where nothing is due.
 

@@ -49,7 +49,31 @@ pub fn read_line(text: Str) -> Text {
     mistake("this holds an unusual line break: save the file with LF or CR LF line endings")
   }
 
-  text.cut('#').0.words().list().join(" ")
+  (content, comment) = text.cut('#')
+  if comment is some(remark) { check_comment(content, remark) }
+  content.words().list().join(" ")
+}
+
+// Refuses a # that may be part of a name or stand for ₦, since all that follows it would be lost.
+fn check_comment(content: Str, remark: Str) {
+  if has_open_quote(content) {
+    mistake(
+      `a "#" can't follow a quote that isn't closed: `
+        + "leave it out of the name, or close the quote before the comment"
+    )
+  }
+
+  if remark.chars.first() is some(next) and unicode.is_digit(next) {
+    mistake(
+      `a "#" can't come just before a digit: write ₦ for naira, `
+        + "leave it out of a name, or put a space after it to begin a comment"
+    )
+  }
+}
+
+// Editors often curl a quote the wrong way, so any curly one closes any other.
+fn has_open_quote(text: Str) -> Bool {
+  text.count(`"`) % 2 == 1 or (text.count("“") + text.count("”") + text.count("„")) % 2 == 1
 }
 
 fn Draft.add_line(edit self, text: Str, line: Int) {

@@ -134,10 +134,6 @@ test "no other wording moves a cost to another payer" (payer: Party, lead: Wordi
 expect complaint("limit: 5\nfee: 1\ncommission agent: 0\ncost prepaid by card: 1") == "accepted"
 
 // With its bands below it, a heading that has lost its end still makes sense.
-fn expect_banded_paid_or_refused(name: Str) {
-  expect_paid_or_refused(" {name} paid by agent\nfrom 1", :agent)
-}
-
 test "nothing in a name in quotes moves a cost to another payer" (before: Wording, after: Wording) {
   (open, close) = each((`"`, `"`), ("“", "”"), ("”", "”"), ("„", "“"))
   for code in 0..128 {
@@ -145,14 +141,14 @@ test "nothing in a name in quotes moves a cost to another payer" (before: Wordin
 
     // Any of these would end the name.
     if name.chars.any(key => key is '"' | '“' | '”' | '„' | '\n') { continue }
-    expect_banded_paid_or_refused("{open}{name}{close}")
+    expect_paid_or_refused(" {open}{name}{close} paid by agent\nfrom 1", :agent)
   }
 }
 
-test "no sign before a number in a name moves a cost to another payer" (number: Amount) {
-  space = each("", " ")
+test "a number in a name needs quotes, whatever sign is before it" (number: Amount) {
+  top = "limit: 5\nfee: 1\ncommission agent: 0\ncost POS{each("", " ")}"
   for code in 0..128 {
-    expect_banded_paid_or_refused("{space}{Char(u8(code))}{number}")
+    expect complaint("{top}{Char(u8(code))}{number} paid by agent\nfrom 1: 1").starts_with("line ")
   }
 }
 
