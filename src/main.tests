@@ -1031,3 +1031,14 @@ test "any other # begins a comment, and charges with different names all count" 
     expect got.exit_code == 0 and got.stderr == "" and got.stdout.ends_with(ending)
   })
 }
+
+test "a second --withdrawals is refused before any file is read" with scenarios {
+  scenarios.run(main, autostart: false, () => {
+    scenarios.write_file("prices", thousands)
+    scenarios.write_file("monday.txt", "1,000\n1,200\n")
+    scenarios.write_file("tuesday.txt", "1,500\n")
+    schedules = each("prices prices", "missing.fees absent.fees")
+    expect run_command("compare {schedules} --withdrawals monday.txt --withdrawals tuesday.txt")
+      == refused("--withdrawals can be given only once, so join the files into one (see --help)")
+  })
+}
