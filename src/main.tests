@@ -1042,3 +1042,33 @@ test "a second --withdrawals is refused before any file is read" with scenarios 
       == refused("--withdrawals can be given only once, so join the files into one (see --help)")
   })
 }
+
+type Argument = file(is_joined: Bool) | all | jump(u8) | gain(u8)
+
+test "every file that's named is in the totals, unless the command is refused" (
+  arguments: List<Argument>,
+) with scenarios {
+  words = arguments.map(argument => match argument {
+    :file(is_joined) => if is_joined { "--withdrawals=day.txt" } else { "--withdrawals day.txt" }
+    :all => "--all"
+    :jump(naira) => "--jump {naira}"
+    :gain(naira) => "--gain {naira}"
+  })
+
+  files = arguments.count(argument => argument is :file(_))
+  run_compare_on("100", flat_fee, flat_fee, words.join(" "), got => {
+    if files > 1 and got.exit_code == 2 {
+      expect got.stdout == "" and got.stderr.contains("--withdrawals")
+    } else {
+      expect got.exit_code == 0
+      expect got.stdout.contains("Totals for {files} withdrawal") == (files > 0)
+    }
+  })
+}
+
+test "any other option may be repeated, and its last value counts" with scenarios {
+  options = "--withdrawals day.txt --jump 1 --jump 2 --gain 3 --gain 4 --average --average"
+  run_compare_on("100", flat_fee, flat_fee, options, got => {
+    expect got.stdout.contains("more than ₦2.00") and got.stdout.contains("by over ₦4.00")
+  })
+}
