@@ -25,7 +25,8 @@
     margin, to the kobo.
 11. Every old or new average is less than a kobo from the exact one, however large the totals are.
 12. `--average` only adds its section. The rest of the report and the verdict are as without it.
-13. No `paid by` or withdrawal is dropped in silence, except in a comment as README.md defines it.
+13. No `paid by`, withdrawal or file of withdrawals is dropped in silence, except in a comment as
+    README.md defines it.
 
 ## Other rules
 - The fee is all that the customer pays. No tax is charged on top of it.
@@ -70,4 +71,5 @@
   going away from zero. If the parts then miss the fee, one part for each kobo that's missing or over
   is rounded the other way: those that were closest to going that way, and of those that tie, the
   later in the line. The fee is always the nearest, and the change is of the averages as they're shown.
-- `--average` without `--withdrawals` is refused before any file is read.
+- `--average` without `--withdrawals` is refused before any file is read, and so is a second
+  `--withdrawals`, even of the same file. Any other option may be repeated, and its last value counts.

@@ -81,7 +81,8 @@ uncapped ones such as 0.75%, 0.33% and 33% take 20 to 40 seconds, and rates with
 - **Totals.** `--withdrawals FILE` adds up real withdrawals under both schedules, each priced and
   rounded alone. Those that weren't compared enter neither total, and are counted as left out. FILE
   has one whole-naira amount from ₦1 to ₦1,000,000,000 on each line, in any order and with any
-  repeats. Its figures, comments, blank lines and line endings are as in a schedule.
+  repeats. Its figures, comments, blank lines and line endings are as in a schedule. There can be only
+  one FILE, so join several days into one.
 - **Averages.** `--average`, which needs `--withdrawals`, ends the report with each total divided by
   the number of withdrawals in the totals, or with "none" if they hold none. Each figure is the
   nearest kobo, with a half going away from zero, unless the parts would then miss the fee. Then the
@@ -93,9 +94,9 @@ In every section, the worst amount or range is the one that got worse by most, a
 lower.
 
 The exit code is 1 if any warning is new or worse, and otherwise 0. Being worse off isn't a warning,
-and FILE never changes the verdict. It's 2 for the first of these: `--average` has no
-`--withdrawals`; `check` would refuse OLD, or NEW; they share no amount; or FILE can't be read or
-has a bad line. Lost output is as in `check`.
+and FILE never changes the verdict. It's 2 for the first of these: `--withdrawals` is given twice, or
+`--average` without it; `check` would refuse OLD, or NEW; they share no amount; or FILE can't be
+read or has a bad line. Lost output is as in `check`.
 
 A comparison takes about twice the time of checking NEW, or longer if OLD's rates are the slower
 kind, and up to twice the memory. A million withdrawals add under a second and about 40 MB.

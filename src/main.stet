@@ -132,8 +132,32 @@ fn run(command: Command) -> Outcome fails Mistake {
   }
 }
 
+// cli keeps just the last use of an option. A list would keep them all, but its line in the help
+// would say that it can be repeated.
+fn count_uses(option: Str) -> Int {
+  var count = 0
+  for argument in Env.args() {
+    if argument == "--" { break }
+    if argument.cut('=').0 == option { count += 1 }
+  }
+
+  count
+}
+
+fn read_command() -> Command {
+  command = cli.read<Command>("fee-audit")
+  if count_uses("--withdrawals") > 1 {
+    fail cli.invalid(
+      "fee-audit",
+      "--withdrawals can be given only once, so join the files into one",
+    )
+  }
+
+  command
+}
+
 fn main() -> u8 {
-  command = cli.read<Command>("fee-audit") catch e { return cli.report(e) }
+  command = read_command() catch e { return cli.report(e) }
   outcome = run(command) catch e {
     return io.report(exit_refused, "fee-audit: {system.unquoted_line(e.message)}")
   }

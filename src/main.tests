@@ -1043,6 +1043,13 @@ test "a second --withdrawals is refused before any file is read" with scenarios 
   })
 }
 
+test "a schedule whose name is --withdrawals isn't taken for the option" with scenarios {
+  scenarios.run(main, autostart: false, () => {
+    scenarios.write_file("--withdrawals", flat_fee)
+    expect run_command("compare -- --withdrawals --withdrawals").exit_code == 0
+  })
+}
+
 type Argument = file(is_joined: Bool) | all | jump(u8) | gain(u8)
 
 test "every file that's named is in the totals, unless the command is refused" (
