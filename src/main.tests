@@ -1079,3 +1079,16 @@ test "any other option may be repeated, and its last value counts" with scenario
     expect got.stdout.contains("more than ₦2.00") and got.stdout.contains("by over ₦4.00")
   })
 }
+
+test "one charge isn't taken twice under two forms of its name" with scenarios {
+  (charges, line, title) = each(
+    ("tax stamp duty: 50\ncost stamp duty: 50\n", 6, "cost stamp duty"),
+    ("cost cash back: 50\ncost switch: 5\ncost Cashback paid by agent: 50\n", 7, "cost Cashback"),
+    ("cost switch: 40\ncost “switch”: 40\n", 6, "cost “switch”"),
+    ("cost switch: 40\ncost “switch”\u{200b}: 40\n", 6, "cost “switch”\u{200b}"),
+  )
+
+  run_on(thousands + charges, each("check prices", "explain prices 1,000"), got => {
+    expect got == refused("prices: line {line}: {title} is already on line 5")
+  })
+}
