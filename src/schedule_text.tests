@@ -1,3 +1,5 @@
+import sim
+
 const sample = """
   # Every part of the format, with the charges out of order.
   minimum: 100
@@ -72,6 +74,80 @@ test "a line that makes no sense is refused by its number" {
 test "a charge isn't counted twice because its name was typed in two ways" {
   name = each("Café levy", "CAFÉ LEVY", "cafe\u{301} levy", "café\u{a0}levy", `" café levy"`)
   expect complaint("cost café levy: 1\ncost {name}: 1").ends_with(" is already on line 1")
+}
+
+// What a name may have between its letters: spaces, punctuation and invisible characters.
+const fillers: List<Char> = (
+  " \t\u{a0}\u{2009}\u{3000}"
+    + "-_.,;!?'`´/&*()[]‘’“”«»–—…"
+    + "\u{0}\u{7f}\u{ad}\u{34f}\u{200b}\u{200d}\u{200e}\u{2060}\u{2800}\u{3164}\u{fe0f}\u{feff}"
+).char_list()
+
+// Each row has the ways to type one letter. No two rows are the same letter.
+const letters: List<List<Text>> = [
+  ["e", "E"],
+  ["é", "É", "e\u{301}", "E\u{200b}\u{301}"],
+  ["ẹ́", "Ẹ́", "é\u{323}", "e\u{323}\u{301}", "E\u{301}\u{323}"],
+  ["ɗ", "Ɗ"],
+  ["ß", "ẞ", "SS", "s-s"],
+  ["1"],
+  ["2"],
+  ["₦"],
+  ["+"],
+]
+
+// Types the letters that `name` numbers, in any of their ways, and with anything between them.
+fn any_heading(name: [Int]) -> Text {
+  var typed = ""
+  for letter in name {
+    typed += sim.one_of(letters[letter])
+    for _ in 0..Sim.below(3) { typed.push_char(sim.one_of(fillers)) }
+  }
+
+  if Sim.below(2) == 0 { "tax \"{typed}\"" } else { "cost \"{typed}\" paid by agent" }
+}
+
+test "names clash just when they have the same letters, however they're typed" (size: u8) {
+  name = List.filled_by(1 + size % 4, _ => Sim.below(letters.size))
+  at = Sim.below(name.size)
+  for letter in 0..letters.size {
+    var other = copy name
+    other[at] = letter
+    verdict = complaint(
+      "limit: 5\n{any_heading(name)}: 1\nfee: 1\ncommission agent: 0\n{any_heading(other)}: 2"
+    )
+
+    if other == name {
+      expect verdict.starts_with("line 5: ") and verdict.ends_with(" is already on line 2")
+    } else {
+      expect verdict == "accepted"
+    }
+  }
+}
+
+fn complaint_about(one: Str, other: Str) -> Text {
+  complaint("limit: 5\nfee: 1\ncommission agent: 0\n{one}: 1\n{other}: 2")
+}
+
+test "no one filler makes a name new" {
+  (one, other) = each(("cost ab", "cost a_b"), ("tax ab", "cost _ab"), ("cost", "cost _"))
+  for filler in fillers {
+    expect complaint_about(one, other.replace("_", "{filler}")).ends_with(" is already on line 4")
+  }
+}
+
+test "one tax and one cost may have no name" {
+  expect complaint_about(each("tax", `tax ""`), each("cost", `cost " "`, "cost -")) == "accepted"
+  expect complaint_about("tax", "tax") == "line 5: tax is already on line 4"
+  expect complaint_about("tax -", "cost -") == "line 5: cost - is already on line 4"
+}
+
+test "a name isn't confused with a keyword" {
+  title = each("cost fee", "cost tax", "cost agent", "tax commission agent")
+  expect complaint_about("tax", "{title} paid by company") == "accepted"
+  expect complaint_about("cost", "fee") == "line 5: fee is already on line 2"
+  expect complaint_about("commission supervisor", "commission agent")
+    == "line 5: commission agent is already on line 3"
 }
 
 test "only the company pays a tax, and nobody pays their own commission" {
