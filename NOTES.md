@@ -27,6 +27,7 @@
 12. `--average` only adds its section. The rest of the report and the verdict are as without it.
 13. No `paid by`, withdrawal or file of withdrawals is dropped in silence, except in a comment as
     README.md defines it.
+14. No two taxes or costs in a schedule have the same name.
 
 ## Other rules
 - The fee is all that the customer pays. No tax is charged on top of it.
@@ -45,8 +46,10 @@
 - A percentage of a figure that's below zero is zero, so nobody pays back a share of a loss.
 - Bands may go below the minimum or above the limit, but may not overlap or leave a gap between them
   there either.
-- Only a schedule's first mistake is reported. Two charges can't have the same name, whatever its
-  case or spacing, and a min can't be above its cap.
+- Only a schedule's first mistake is reported. A min can't be above its cap.
+- Accents, digits and symbols such as `+` and `₦` tell names apart. Punctuation is what Unicode calls
+  so, and the `` ` `` and `´` that are typed as quotes. A name that's all punctuation, such as `-`,
+  is the same as any other that is, and as a charge of its own kind that has no name.
 - A charge's name can't hold the words "paid by", in any case or punctuation, since that's likely to
   be a miswritten payer. Nor can it hold `:` or `#`, even in quotes.
 - For the rule on `#`, a digit is one of any script. A straight quote is closed only by a straight

@@ -128,6 +128,11 @@ A name that has a digit goes in quotes, as in `cost "3G data": 2`, so that a ban
 mistaken for part of it. A tax or a cost whose name mentions the agent or the supervisor has to say
 who pays, as in `cost agent training paid by company: 1`.
 
+No two taxes or costs may have the same name, though one tax and one cost may both have none. Names
+are the same if they differ only in case, spaces, punctuation, invisible characters or how an accent
+was typed, as `tax cash-back` and `cost Cashback` do. **Another spelling is another charge,** so
+`cost levy` and `cost levies` are both taken.
+
 A line's first `#` begins a comment, which may hold anything. But the line is refused if that `#` is
 directly followed by a digit, as in `#1,500` or `POS #2`, or comes after a double quote, straight or
 curly, that hasn't been closed. Write ₦ for naira, and leave `#` out of names. **`POS # 2` is still a

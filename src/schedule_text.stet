@@ -10,7 +10,8 @@ import ./tariff { Band, Tariff }
 type Heading { kind: Kind?, title: Text, payer: Party = :company }
   claim if @kind is some(kind) { schedule.may_pay(kind, @payer) }
 
-type Section { heading: Heading, line: Int, bands: List<Band> = [] }
+// `key` is the same for all the ways to type the heading's name.
+type Section { heading: Heading, key: Text, line: Int, bands: List<Band> = [] }
   claim every band in @bands { @heading.allows(band.formula.base) }
 
 type Draft { minimum: Amount? = none, limit: Amount? = none, sections: List<Section> = [] }
@@ -25,8 +26,38 @@ fn Heading.allows(self, base: Base) -> Bool {
   if @kind is some(kind) { schedule.can_use(kind, base) } else { base is :amount }
 }
 
-// Titles that differ only in case, spacing or how an accent was typed are the same.
-fn Heading.key(self) -> Text { unicode.name_key(unicode.words(@title).join(" ")) }
+// Only a tax or a cost can have a name, which follows its keyword.
+fn Heading.name(self) -> Str {
+  if @kind is some(:tax | :cost) { unicode.trim(@title.cut(' ').1 else "") } else { "" }
+}
+
+// Names that differ only in case, fillers or how an accent was typed have the same key.
+fn key_of(name: Str) -> Text {
+  var kept = ""
+  for character in name.chars {
+    if not is_filler(character) { kept.push_char(character) }
+  }
+
+  unicode.name_key(kept)
+}
+
+// Whether this is a space, punctuation or invisible.
+fn is_filler(character: Char) -> Bool {
+  category = unicode.category(character)
+  character.is_space()
+    or category.label.starts_with("P")
+    or category is :control | :format
+    or unicode.is_default_ignorable(character)
+    // Unicode counts these as symbols, but two are typed as quotes, and the last is blank.
+    or character is '`' | '´' | '\u{2800}'
+}
+
+// Taxes and costs share their names, but there may be one heading of each kind that has none.
+fn Section.repeats(self, other: Section) -> Bool {
+  @key == other.key
+    and (@heading.kind == other.heading.kind
+      or not (@heading.name().is_empty() or other.heading.name().is_empty()))
+}
 
 // Fails with the first mistake.
 pub fn read(text: Str) -> Schedule fails Mistake {
@@ -172,12 +203,12 @@ fn mentions_other_party(title: Str) -> Bool {
 }
 
 fn Draft.add_section(edit self, heading: Heading, line: Int) {
-  key = heading.key()
-  if @sections.first_where(section => section.heading.key() == key) is some(earlier) {
+  section = Section { heading, key: key_of(heading.name()), line }
+  if @sections.first_where(other => section.repeats(other)) is some(earlier) {
     mistake("{heading.title} is already on line {earlier.line}")
   }
 
-  @sections.push(Section { heading, line })
+  @sections.push(section)
 }
 
 fn Draft.add_band(edit self, first: Amount, last: Amount, text: Str, line: Int) {
