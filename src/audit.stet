@@ -2,7 +2,7 @@
 import ./money { Money, Price }
 import ./ranges { Range, are_apart, is_reported }
 import ./schedule { Breakdown, Party, Schedule }
-import ./split
+import ./split { Cost }
 
 // The smallest banknote. Much less, and rounding to the naira would pass for a sudden jump.
 pub const default_jump: Price = 5
@@ -290,7 +290,7 @@ fn find_splits(prices: Schedule, splitter: Splitter, tolerance: Price) -> Splits
 }
 
 // Both lists count up from the minimum, so `parts` begins with the split of twice the minimum.
-pub type BestSplits { minimum: Int, costs: List<Money>, parts: List<Int> }
+pub type BestSplits { minimum: Int, costs: List<Cost>, parts: List<Int> }
 
 // Whether this has the cost and the cheapest split of each covered amount, up to `last`.
 pub spec fn BestSplits.is_for(self, prices: Schedule, splitter: Splitter, last: Int) -> Bool {
@@ -312,7 +312,7 @@ pub inline fn BestSplits.new(prices: Schedule, splitter: Splitter, last: Int) ->
   claim result.is_for(prices, splitter, last)
 
   count = max(min(last, prices.limit) - prices.minimum + 1, 0)
-  costs = List.filled_by(count, at => cost_to(splitter, prices.price(prices.minimum + at)))
+  costs = List.filled_by(count, at => Cost(cost_to(splitter, prices.price(prices.minimum + at))))
   parts = split.cheapest_parts(costs, split.choose_stride(costs))
   BestSplits { minimum: prices.minimum, costs, parts }
 }

@@ -6,10 +6,14 @@
 // other, and can be repeated. So only pairs with a part at a corner have to be tried.
 //
 // That holds for any stride. One that matches the period of the rounding leaves few corners.
-import parallel
+// Where several charges are rounded there may be no such stride, and half of all parts may be
+// corners. So each corner is tried on a block of totals at once, in loops that use vectors.
 import ./money { Money }
 
-fn is_corner(costs: [Money], stride: Int, at: Int) -> Bool {
+// Any two of these add up within 64 bits, so those loops need no test for overflow.
+pub type Cost = Money where -46_000_000_000_000_000 <= it <= 46_000_000_000_000_000
+
+fn is_corner(costs: [Cost], stride: Int, at: Int) -> Bool {
   require stride >= 1, 0 <= at < costs.size
 
   at < stride
@@ -18,34 +22,38 @@ fn is_corner(costs: [Money], stride: Int, at: Int) -> Bool {
 
 // For each `total` that's an index of `costs`, gives a `part` for which
 // `costs[part] + costs[total - part]` is least.
-pub fn cheapest_parts(costs: [Money], stride: Int) -> List<Int> {
+pub fn cheapest_parts(costs: [Cost], stride: Int) -> List<Int> {
   require stride >= 1
   claim result.size == costs.size
   claim every total in 0..costs.size { is_cheapest(costs, total, result[total]) }
 
   corners = find_corners(costs, stride)
-  stride_used: ProofOnly<Int> = proof_only(stride)
-  parallel.filled_by(costs.size, total => cheapest_part(costs, stride_used, corners, total))
+  var parts = List.filled(costs.size, 0)
+  parts.parallel_chunks(block_size, (first, edit block) => {
+    search_block(costs, corners, first, edit block)
+  })
+
+  parts
 }
 
-pub spec fn is_cheapest(costs: [Money], total: Int, part: Int) -> Bool {
+pub spec fn is_cheapest(costs: [Cost], total: Int, part: Int) -> Bool {
   0 <= part <= total < costs.size and every other in 0..=total {
     costs[part] + costs[total - part] <= costs[other] + costs[total - other]
   }
 }
 
-spec fn lists_corners(corners: [Int], costs: [Money], stride: Int) -> Bool {
+spec fn lists_corners(corners: [Int], costs: [Cost], stride: Int) -> Bool {
   corners.all(at => at >= 0)
     and (every i in 0..corners.size, j in 0..i { corners[j] < corners[i] })
     and every at in 0..costs.size { corners.has(at) or is_concave(costs, stride, at) }
 }
 
-spec fn is_concave(costs: [Money], stride: Int, at: Int) -> Bool {
+spec fn is_concave(costs: [Cost], stride: Int, at: Int) -> Bool {
   1 <= stride <= at
     and (at + stride >= costs.size or costs[at - stride] + costs[at + stride] <= costs[at] * 2)
 }
 
-fn find_corners(costs: [Money], stride: Int) -> List<Int> {
+fn find_corners(costs: [Cost], stride: Int) -> List<Int> {
   require stride >= 1
   claim lists_corners(result, costs, stride)
 
@@ -58,14 +66,14 @@ fn find_corners(costs: [Money], stride: Int) -> List<Int> {
 }
 
 // Whether no split of `total` that has a part at a corner costs less than `least`.
-spec fn bounds_corners(least: Money, costs: [Money], stride: Int, total: Int) -> Bool {
+spec fn bounds_corners(least: Money, costs: [Cost], stride: Int, total: Int) -> Bool {
   0 <= total < costs.size and every part in 0..=total {
     is_concave(costs, stride, part) or least <= costs[part] + costs[total - part]
   }
 }
 
 // If the last move down to `part` cost nothing extra, nor does any further one, until a corner.
-proof fn slides_down(least: Money, costs: [Money], stride: Int, total: Int, part: Int) {
+proof fn slides_down(least: Money, costs: [Cost], stride: Int, total: Int, part: Int) {
   require stride >= 1,
     0 <= part,
     part + stride <= total,
@@ -79,7 +87,7 @@ proof fn slides_down(least: Money, costs: [Money], stride: Int, total: Int, part
   }
 }
 
-proof fn corners_are_enough(least: Money, costs: [Money], stride: Int, total: Int, part: Int) {
+proof fn corners_are_enough(least: Money, costs: [Cost], stride: Int, total: Int, part: Int) {
   require 0 <= part <= total, bounds_corners(least, costs, stride, total)
   claim least <= costs[part] + costs[total - part]
 
@@ -94,34 +102,54 @@ proof fn corners_are_enough(least: Money, costs: [Money], stride: Int, total: In
   }
 }
 
-fn cheapest_part(costs: [Money], stride: ProofOnly<Int>, corners: [Int], total: Int) -> Int {
-  proved require 0 <= total < costs.size, lists_corners(corners, costs, stride)
-  claim is_cheapest(costs, total, result)
+// Small enough for a block's figures to stay in the processor's fastest cache.
+const block_size = 512
 
-  var best = 0, least = costs[0] + costs[total]
-  for done, part in corners {
-    invariant 0 <= best <= total and least == costs[best] + costs[total - best]
-    invariant every tried in corners[..done] {
-      tried <= total and least <= costs[tried] + costs[total - tried]
-    }
+// Gives each total from `first` on the lowest of the cheapest parts that are at a corner.
+simd fn search_block(costs: [Cost], corners: [Int], first: Size, edit parts: [Int]) {
+  end = first + parts.size
+  var least: List<Money> = costs[first..end].map(rest => costs[0] + rest)
+  parts.fill(0)
+  for part in corners {
+    if part >= end { break }
+    skip = max(part - first, 0)
+    rests = costs[first + skip - part..end - part]
 
-    if part > total { break }
-    cost = costs[part] + costs[total - part]
-    if cost < least {
-      best = part
-      least = cost
+    // Most corners improve on nothing, and it's much quicker only to look.
+    if is_any_cheaper(costs[part], rests, least[skip..]) {
+      keep_cheaper(part, costs[part], rests, edit least[skip..], edit parts[skip..])
     }
   }
+}
 
-  prove every other in 0..=total { least <= costs[other] + costs[total - other] } by {
-    corners_are_enough(least, costs, stride, total, other)
+inline fn is_any_cheaper(own: Cost, rests: [Cost], least: [Money]) -> Bool {
+  require rests.size == least.size
+
+  var cheaper = 0
+  for at in 0..least.size { cheaper += Int(own + rests[at] < least[at]) }
+  cheaper > 0
+}
+
+inline fn keep_cheaper(
+  part: Int,
+  own: Cost,
+  rests: [Cost],
+  edit least: [Money],
+  edit parts: [Int],
+) {
+  require rests.size == least.size, parts.size == least.size
+
+  for at in 0..least.size {
+    cost = own + rests[at]
+    if cost < least[at] {
+      least[at] = cost
+      parts[at] = part
+    }
   }
-
-  best
 }
 
 // Looks for a stride that has few corners. A poor choice costs time, but can't change an answer.
-pub fn choose_stride(costs: [Money]) -> Int {
+pub fn choose_stride(costs: [Cost]) -> Int {
   claim result >= 1
 
   var best = 1, fewest = estimate_corners(costs, 1, 1, costs.size), stride = 2
@@ -146,7 +174,7 @@ pub fn choose_stride(costs: [Money]) -> Int {
 }
 
 // The count is exact if `spacing` is 1, except that it stops once it has reached `enough`.
-fn estimate_corners(costs: [Money], stride: Int, spacing: Int, enough: Int) -> Int {
+fn estimate_corners(costs: [Cost], stride: Int, spacing: Int, enough: Int) -> Int {
   var count = 0, at = 0
   while at < costs.size and count < enough {
     if is_corner(costs, stride, at) { count += spacing }
