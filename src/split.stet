@@ -28,9 +28,10 @@ pub fn cheapest_parts(costs: [Cost], stride: Int) -> List<Int> {
   claim every total in 0..costs.size { is_cheapest(costs, total, result[total]) }
 
   corners = find_corners(costs, stride)
+  stride_used: ProofOnly<Int> = proof_only(stride)
   var parts = List.filled(costs.size, 0)
   parts.parallel_chunks(block_size, (first, edit block) => {
-    search_block(costs, corners, first, edit block)
+    search_block(costs, stride_used, corners, first, edit block)
   })
 
   parts
@@ -105,12 +106,30 @@ proof fn corners_are_enough(least: Money, costs: [Cost], stride: Int, total: Int
 // Small enough for a block's figures to stay in the processor's fastest cache.
 const block_size = 512
 
-// Gives each total from `first` on the lowest of the cheapest parts that are at a corner.
-simd fn search_block(costs: [Cost], corners: [Int], first: Size, edit parts: [Int]) {
+// Finds a cheapest part for each total from `first` on.
+simd fn search_block(
+  costs: [Cost],
+  stride: ProofOnly<Int>,
+  corners: [Int],
+  first: Size,
+  edit parts: [Int],
+) {
+  proved require first + parts.size <= costs.size, lists_corners(corners, costs, stride)
+  claim every at in 0..parts.size { is_cheapest(costs, first + at, parts[at]) }
+
   end = first + parts.size
   var least: List<Money> = costs[first..end].map(rest => costs[0] + rest)
   parts.fill(0)
-  for part in corners {
+  for done, part in corners {
+    invariant least.size == parts.size
+    invariant every at in 0..parts.size {
+      0 <= parts[at] <= first + at and least[at] == costs[parts[at]] + costs[first + at - parts[at]]
+    }
+
+    invariant every at in 0..parts.size, tried in corners[..done] {
+      tried > first + at or least[at] <= costs[tried] + costs[first + at - tried]
+    }
+
     if part >= end { break }
     skip = max(part - first, 0)
     rests = costs[first + skip - part..end - part]
@@ -120,10 +139,17 @@ simd fn search_block(costs: [Cost], corners: [Int], first: Size, edit parts: [In
       keep_cheaper(part, costs[part], rests, edit least[skip..], edit parts[skip..])
     }
   }
+
+  prove every at in 0..parts.size, other in 0..=first + at {
+    least[at] <= costs[other] + costs[first + at - other]
+  } by {
+    corners_are_enough(least[at], costs, stride, first + at, other)
+  }
 }
 
 inline fn is_any_cheaper(own: Cost, rests: [Cost], least: [Money]) -> Bool {
   require rests.size == least.size
+  claim result or every at in 0..least.size { least[at] <= own + rests[at] }
 
   var cheaper = 0
   for at in 0..least.size { cheaper += Int(own + rests[at] < least[at]) }
@@ -138,6 +164,13 @@ inline fn keep_cheaper(
   edit parts: [Int],
 ) {
   require rests.size == least.size, parts.size == least.size
+  claim every at in 0..least.size {
+    if own + rests[at] < (old least)[at] {
+      least[at] == own + rests[at] and parts[at] == part
+    } else {
+      least[at] == (old least)[at] and parts[at] == (old parts)[at]
+    }
+  }
 
   for at in 0..least.size {
     cost = own + rests[at]
