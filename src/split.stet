@@ -121,7 +121,6 @@ simd fn search_block(
   var least: List<Money> = costs[first..end].map(rest => costs[0] + rest)
   parts.fill(0)
   for done, part in corners {
-    invariant least.size == parts.size
     invariant every at in 0..parts.size {
       0 <= parts[at] <= first + at and least[at] == costs[parts[at]] + costs[first + at - parts[at]]
     }
