@@ -1,11 +1,7 @@
 # Notes
 
 ## Open questions
-- **Is it right that an average is sometimes not the nearest kobo?** The ticket for `--average` has
-  each figure rounded to the nearest, but then the parts often don't add up to the fee: a fee of
-  ₦1.00 = costs ₦0.50 + margin ₦0.50 over three withdrawals would be ₦0.33 = ₦0.17 + ₦0.17. SPEC.md
-  says that each fee equals its parts to the kobo (rule 1), so that wins, on just those lines: here
-  the margin is ₦0.16. The price is that a part whose total didn't change can show a change of a kobo.
+None.
 
 ## Rules that must always hold
 1. Each fee equals its tax, costs, commissions and remaining margin, to the kobo. Every charge that
@@ -13,7 +9,8 @@
 2. Every warning includes an amount that demonstrates it, and no range has a harmless amount in it.
    Ranges are in order and as long as they can be, and each one's example is its worst amount. In
    a comparison, that's the one that got worse by most.
-3. No amount up to the limit is passed over: every loss, jump and worthwhile split is found.
+3. No amount up to the limit is passed over: every loss, jump and worthwhile split in two is found,
+   however fast the audit is, and the split that's shown is a best one.
 4. Overlapping or missing bands stop the audit, and the message names an amount that shows why.
 5. A charge is rounded once, in the way that staff asked for, and is never above its cap.
 6. A line that's written below the fee or a charge never changes which amounts are examined.
@@ -74,5 +71,6 @@
   going away from zero. If the parts then miss the fee, one part for each kobo that's missing or over
   is rounded the other way: those that were closest to going that way, and of those that tie, the
   later in the line. The fee is always the nearest, and the change is of the averages as they're shown.
+  So a part may be the second nearest kobo, which the owner has agreed to.
 - `--average` without `--withdrawals` is refused before any file is read, and so is a second
-  `--withdrawals`, even of the same file. Any other option may be repeated, and its last value counts.
+  `--withdrawals`, even of the same file. Any other option may be repeated, and the last one counts.

@@ -36,10 +36,19 @@ That's from [this report](examples/withdrawals.report) on [this schedule](exampl
 The exit code is 0 for no warnings, 1 for warnings, 2 if the schedule or the command was refused,
 and 3 if the report couldn't be written. A closed pipe, as with `| head`, ends it quietly with 141.
 
-On four cores, a limit of ₦100,000 takes under a second. Above that the time depends on the rates,
-and can grow with the square of the limit. At ₦1,000,000, simple ones take 1 to 4 seconds. A few
-uncapped ones such as 0.75%, 0.33% and 33% take 20 to 40 seconds, and rates with four decimal places
-80 seconds. A limit of ₦10,000,000 takes 230 to 500 MB, and `--all` can take several times that.
+A limit of ₦100,000 takes under a second. Above that the time depends on the rates, and can grow with
+the square of the limit. At ₦1,000,000, allow 40 seconds for `check` and 80 for `compare`. These
+times for `check` were measured at that limit, on four cores of a processor that has AVX2:
+
+| Schedule | Seconds |
+|-|-|
+| Simple, such as a flat fee, or the example above | 0.2 to 1 |
+| Everyday rates, as in test/rates.sh, which `compare` does in 10 | 4 to 5 |
+| 100 random ones whose rates have two decimal places | 3 for the median, and 12 at worst |
+| 30 random ones whose rates have four | 3 for the median, and 15 at worst |
+| The worst found: a thousand bands or more, each steeper than the last, which `compare` does in 66 | 34 |
+
+A limit of ₦10,000,000 takes 230 to 500 MB, and `--all` can take several times that.
 
 ## Comparing prices
 
@@ -210,7 +219,8 @@ Only tested:
 
 - Reading the command line and the schedule: that each line becomes the band, formula and payer that
   it says, that no line is dropped and no figure ignored, that a misplaced `minimum` or `limit` is
-  refused, and that a charge's lowest overlap or gap is the one that's reported.
+  refused, and that a charge's lowest overlap or gap is the one that's reported. Also which `#`
+  begins a comment, and that a repeated name or a second `--withdrawals` is refused.
 - Reading the withdrawals: that each line becomes its amount, that none is dropped, and that the
   first bad one is refused.
 - All that's printed: the words and figures of the reports, of `explain` and of refusals, which
@@ -226,7 +236,8 @@ on 224 random schedules and on copies whose bands are damaged. Most have about 3
 four have up to 10,000, and twenty end at ₦1,000,000,000. It does the same for `compare` on 224
 random pairs of those sizes, with up to 2,000 withdrawals. test/large.sh checks a few lines of a
 report and a comparison on two million amounts, and test/month.sh the totals and averages of
-a million withdrawals.
+a million withdrawals. test/rates.sh holds one schedule with everyday rates to 40 and 80 seconds, and
+slow/rates.py, which is run by hand, times the random ones.
 
 Checked at run time: the program stops if its arithmetic would overflow, or if it's about to price
 an amount that's below the minimum or above the limit. Nothing is proved about time or memory.
