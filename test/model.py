@@ -92,7 +92,7 @@ def random_charge(rng, title, kind, payer, minimum, limit, scale):
 def random_charges(rng, minimum, limit, scale):
     headings = [("fee", "fee", "company")]
     headings += [(f"tax {n}", "tax", "company") for n in range(rng.randrange(5))]
-    headings += [(f"cost {n}", "cost", rng.choice(PARTIES)) for n in range(rng.randrange(3))]
+    headings += [(f"cost {10 + n}", "cost", rng.choice(PARTIES)) for n in range(rng.randrange(3))]
     headings.append(("commission agent", "agent", rng.choice(["company", "supervisor"])))
     if rng.randrange(4):
         headings.append(("commission supervisor", "supervisor", rng.choice(["company", "agent"])))
