@@ -1092,3 +1092,309 @@ test "one charge isn't taken twice under two forms of its name" with scenarios {
     expect got == refused("prices: line {line}: {title} is already on line 5")
   })
 }
+
+test "check warns of every kind of problem, each in its own section" with scenarios {
+  prices = """
+    minimum: 1000
+    limit: 2,001
+    fee
+      up to 1,500: 40
+      1,501 to 2,000: 90
+      from 2,001: 120
+    tax VAT: 7.5% included in fee
+    cost switch: 1% of amount
+    cost cash paid by agent: 1.5% of amount
+    cost visits paid by supervisor
+      up to 1,199: 0
+      from 1,200: 5
+    commission agent: 20
+    commission supervisor: 10% of fee
+    """
+  stdout = """
+    Examined every whole-naira amount from ₦1,000 to ₦2,001.
+
+    Losses for the company: 179 amounts in 1 range
+      ₦1,322 to ₦1,500: at ₦1,500 the company loses ₦1.79
+        fee ₦40.00 = tax ₦2.79 + costs ₦42.50 + agent -₦2.50 + supervisor -₦1.00 + margin -₦1.79
+
+    Losses for the agent: 668 amounts in 1 range
+      ₦1,334 to ₦2,001: at ₦2,001 the agent loses ₦10.02
+        fee ₦120.00 = tax ₦8.37 + costs ₦55.03 + agent -₦10.02 + supervisor ₦7.00 + margin ₦59.62
+
+    Losses for the supervisor: 301 amounts in 1 range
+      ₦1,200 to ₦1,500: at ₦1,200 the supervisor loses ₦1.00
+        fee ₦40.00 = tax ₦2.79 + costs ₦35.00 + agent ₦2.00 + supervisor -₦1.00 + margin ₦1.21
+
+    Jumps of more than ₦5.00 for one more naira: 2 amounts in 2 ranges
+      ₦1,501: from ₦1,500 to ₦1,501 the fee goes ₦40.00 → ₦90.00
+        agent goes -₦2.50 → -₦2.52, supervisor goes -₦1.00 → ₦4.00, margin goes -₦1.79 → ₦39.71
+      ₦2,001: from ₦2,000 to ₦2,001 the fee goes ₦90.00 → ₦120.00
+        agent goes -₦10.00 → -₦10.02, supervisor goes ₦4.00 → ₦7.00, margin goes ₦34.72 → ₦59.62
+
+    Splits that cost the customer less: 2 amounts in 1 range
+      ₦2,000 to ₦2,001: ₦2,001 as ₦1,001 + ₦1,000 saves ₦40.00
+        the fees are ₦40.00 + ₦40.00 = ₦80.00, against ₦120.00 for one withdrawal
+
+    Splits that earn the agent more: 2 amounts in 1 range
+      ₦2,000 to ₦2,001: ₦2,000 as ₦1,000 + ₦1,000 earns an extra ₦20.00
+        the agent keeps ₦5.00 + ₦5.00 = ₦10.00, against -₦10.00 for one withdrawal
+
+    """
+  run_on(prices, "check prices", got => { expect got == CommandResult { exit_code: 1, stdout } })
+}
+
+const seven_overpayments = """
+  minimum: 100
+  limit: 169
+  fee: 10
+  commission agent
+    up to 104: 11
+    105 to 109: 10
+    110 to 114: 12
+    115 to 119: 10
+    120 to 124: 11
+    125 to 129: 10
+    130 to 134: 13
+    135 to 139: 10
+    140 to 144: 11
+    145 to 149: 10
+    150 to 154: 11
+    155 to 159: 10
+    160 to 164: 12
+    from 165: 10
+  """
+
+test "of ranges that tie for a place in the worst five, the lower are shown" with scenarios {
+  stdout = """
+    Examined every whole-naira amount from ₦100 to ₦169.
+
+    Losses for the company: 35 amounts in 7 ranges
+      ₦100 to ₦104: at ₦100 the company loses ₦1.00
+        fee ₦10.00 = tax ₦0.00 + costs ₦0.00 + agent ₦11.00 + supervisor ₦0.00 + margin -₦1.00
+      ₦110 to ₦114: at ₦110 the company loses ₦2.00
+        fee ₦10.00 = tax ₦0.00 + costs ₦0.00 + agent ₦12.00 + supervisor ₦0.00 + margin -₦2.00
+      ₦120 to ₦124: at ₦120 the company loses ₦1.00
+        fee ₦10.00 = tax ₦0.00 + costs ₦0.00 + agent ₦11.00 + supervisor ₦0.00 + margin -₦1.00
+      ₦130 to ₦134: at ₦130 the company loses ₦3.00
+        fee ₦10.00 = tax ₦0.00 + costs ₦0.00 + agent ₦13.00 + supervisor ₦0.00 + margin -₦3.00
+      ₦160 to ₦164: at ₦160 the company loses ₦2.00
+        fee ₦10.00 = tax ₦0.00 + costs ₦0.00 + agent ₦12.00 + supervisor ₦0.00 + margin -₦2.00
+      Not shown: 2 ranges, no worse than these. Add --all to list every range.
+
+    Losses for the agent: none
+
+    Losses for the supervisor: none
+
+    Jumps of more than ₦5.00 for one more naira: none
+
+    Splits that cost the customer less: none
+
+    Splits that earn the agent more: none
+
+    """
+  run_on(seven_overpayments, "check prices", got => {
+    expect got == CommandResult { exit_code: 1, stdout }
+  })
+}
+
+test "--all, --jump and --gain work together, and show in the titles" with scenarios {
+  stdout = """
+    Examined every whole-naira amount from ₦100 to ₦169.
+
+    Losses for the company: 35 amounts in 7 ranges
+      ₦100 to ₦104: at ₦100 the company loses ₦1.00
+        fee ₦10.00 = tax ₦0.00 + costs ₦0.00 + agent ₦11.00 + supervisor ₦0.00 + margin -₦1.00
+      ₦110 to ₦114: at ₦110 the company loses ₦2.00
+        fee ₦10.00 = tax ₦0.00 + costs ₦0.00 + agent ₦12.00 + supervisor ₦0.00 + margin -₦2.00
+      ₦120 to ₦124: at ₦120 the company loses ₦1.00
+        fee ₦10.00 = tax ₦0.00 + costs ₦0.00 + agent ₦11.00 + supervisor ₦0.00 + margin -₦1.00
+      ₦130 to ₦134: at ₦130 the company loses ₦3.00
+        fee ₦10.00 = tax ₦0.00 + costs ₦0.00 + agent ₦13.00 + supervisor ₦0.00 + margin -₦3.00
+      ₦140 to ₦144: at ₦140 the company loses ₦1.00
+        fee ₦10.00 = tax ₦0.00 + costs ₦0.00 + agent ₦11.00 + supervisor ₦0.00 + margin -₦1.00
+      ₦150 to ₦154: at ₦150 the company loses ₦1.00
+        fee ₦10.00 = tax ₦0.00 + costs ₦0.00 + agent ₦11.00 + supervisor ₦0.00 + margin -₦1.00
+      ₦160 to ₦164: at ₦160 the company loses ₦2.00
+        fee ₦10.00 = tax ₦0.00 + costs ₦0.00 + agent ₦12.00 + supervisor ₦0.00 + margin -₦2.00
+
+    Losses for the agent: none
+
+    Losses for the supervisor: none
+
+    Jumps of more than ₦2.00 for one more naira: 2 amounts in 2 ranges
+      ₦130: from ₦129 to ₦130 the fee stays at ₦10.00
+        agent goes ₦10.00 → ₦13.00, supervisor stays at ₦0.00, margin goes ₦0.00 → -₦3.00
+      ₦135: from ₦134 to ₦135 the fee stays at ₦10.00
+        agent goes ₦13.00 → ₦10.00, supervisor stays at ₦0.00, margin goes -₦3.00 → ₦0.00
+
+    Splits that cost the customer less, by over ₦0.50: none
+
+    Splits that earn the agent more, by over ₦0.50: none
+
+    """
+  run_on(seven_overpayments, "check prices --all --jump 2 --gain 0.50", got => {
+    expect got == CommandResult { exit_code: 1, stdout }
+  })
+}
+
+test "a charge's bands that overlap are refused, even if they're out of order" with scenarios {
+  prices = """
+    limit: 20,000
+    fee: 100
+    cost levy
+      from 10,000: 50
+      up to 10,000: 0
+    commission agent: 30
+    """
+  run_on(prices, "check prices", got => {
+    expect got == refused("prices: lines 4 and 5: two bands of cost levy both cover ₦10,000")
+  })
+}
+
+test "explain lists taxes, then costs, then commissions, each with its payer" with scenarios {
+  prices = """
+    limit: 50,000
+    fee: 10 + 1.25% of amount, round up to 5, cap 500
+    commission supervisor paid by agent: 12.5% of agent commission, round to nearest 0.50
+    commission agent: 45% of net fee, round down to 1
+    cost "3G data" paid by supervisor: 1.50
+    cost platform: 10% of fee after tax
+    tax VAT: 7.5% of fee
+    """
+  stdout = """
+    Withdrawing ₦12,345
+      fee                    ₦165.00  paid by the customer
+      tax VAT                 ₦12.38  paid by the company
+      cost 3G data             ₦1.50  paid by the supervisor
+      cost platform           ₦15.26  paid by the company
+      commission agent        ₦61.00  paid by the company
+      commission supervisor    ₦7.50  paid by the agent
+      fee ₦165.00 = tax ₦12.38 + costs ₦16.76 + agent ₦53.50 + supervisor ₦6.00 + margin ₦76.36
+
+    """
+  run_on(prices, "explain prices ₦12,345", got => { expect got == CommandResult { stdout } })
+}
+
+test "schedules that share no amount are refused before a missing file is" with scenarios {
+  current = "limit: 1,000\nfee: 50\ncommission agent: 20\n"
+  proposed = "minimum: 1,001\nlimit: 2,000\nfee: 50\ncommission agent: 20\n"
+  run_compare(current, proposed, "--withdrawals missing.txt", got => {
+    expect got == refused(
+      "the schedules share no amount: old.fees covers ₦1 to ₦1,000, and "
+        + "new.fees covers ₦1,001 to ₦2,000"
+    )
+  })
+}
+
+test "a loss, a jump and a split that grew each show what they were" with scenarios {
+  current = """
+    minimum: 1000
+    limit: 2,001
+    fee
+      up to 2,000: 40
+      from 2,001: 90
+    commission agent paid by supervisor
+      up to 2,000: 15
+      from 2,001: 22
+    commission supervisor: 20
+    """
+  proposed = current.replace("2,001: 90", "2,001: 95").replace("2,001: 22", "2,001: 25")
+  stdout = """
+    Compared every whole-naira amount from ₦1,000 to ₦2,001.
+
+    Worse for the customer: 1 amount in 1 range
+      ₦2,001: at ₦2,001 by ₦5.00
+        old: fee ₦90.00 = tax ₦0.00 + costs ₦0.00 + agent ₦22.00 + supervisor -₦2.00 + margin ₦70.00
+        new: fee ₦95.00 = tax ₦0.00 + costs ₦0.00 + agent ₦25.00 + supervisor -₦5.00 + margin ₦75.00
+
+    Worse for the company: none
+
+    Worse for the agent: none
+
+    Worse for the supervisor: 1 amount in 1 range
+      ₦2,001: at ₦2,001 by ₦3.00
+        old: fee ₦90.00 = tax ₦0.00 + costs ₦0.00 + agent ₦22.00 + supervisor -₦2.00 + margin ₦70.00
+        new: fee ₦95.00 = tax ₦0.00 + costs ₦0.00 + agent ₦25.00 + supervisor -₦5.00 + margin ₦75.00
+
+    Losses for the company (new or worse): none
+
+    Losses for the agent (new or worse): none
+
+    Losses for the supervisor (new or worse): 1 amount in 1 range
+      ₦2,001: at ₦2,001 the supervisor loses ₦5.00
+        fee ₦95.00 = tax ₦0.00 + costs ₦0.00 + agent ₦25.00 + supervisor -₦5.00 + margin ₦75.00
+        was ₦2.00, now ₦5.00
+
+    Jumps of more than ₦5.00 for one more naira (new or worse): 1 amount in 1 range
+      ₦2,001: from ₦2,000 to ₦2,001 the fee goes ₦40.00 → ₦95.00
+        agent goes ₦15.00 → ₦25.00, supervisor goes ₦5.00 → -₦5.00, margin goes ₦20.00 → ₦75.00
+        was ₦50.00, now ₦55.00
+
+    Splits that cost the customer less (new or worse): 1 amount in 1 range
+      ₦2,001: ₦2,001 as ₦1,001 + ₦1,000 saves ₦15.00
+        the fees are ₦40.00 + ₦40.00 = ₦80.00, against ₦95.00 for one withdrawal
+        was ₦10.00, now ₦15.00
+
+    Splits that earn the agent more (new or worse): none
+
+    """
+  run_compare(current, proposed, "", got => {
+    expect got == CommandResult { exit_code: 1, stdout }
+  })
+}
+
+test "the margin gives way by a kobo, up in one average and down in the other" with scenarios {
+  current = """
+    minimum: 1000
+    limit: 1,999
+    fee
+      up to 1,500: 50
+      from 1,501: 51
+    tax VAT: 10% of fee
+    commission agent: 40% of fee
+    commission supervisor: 10% of fee
+    """
+  proposed = current.replace("1,501: 51", "1,501: 52")
+  day = "1,000\n1,200\n1,800\n"
+  stdout = """
+    Compared every whole-naira amount from ₦1,000 to ₦1,999.
+
+    Worse for the customer: 499 amounts in 1 range
+      ₦1,501 to ₦1,999: at ₦1,501 by ₦1.00
+        old: fee ₦51.00 = tax ₦5.10 + costs ₦0.00 + agent ₦20.40 + supervisor ₦5.10 + margin ₦20.40
+        new: fee ₦52.00 = tax ₦5.20 + costs ₦0.00 + agent ₦20.80 + supervisor ₦5.20 + margin ₦20.80
+
+    Worse for the company: none
+
+    Worse for the agent: none
+
+    Worse for the supervisor: none
+
+    Losses for the company (new or worse): none
+
+    Losses for the agent (new or worse): none
+
+    Losses for the supervisor (new or worse): none
+
+    Jumps of more than ₦5.00 for one more naira (new or worse): none
+
+    Splits that cost the customer less (new or worse): none
+
+    Splits that earn the agent more (new or worse): none
+
+    Totals for 3 withdrawals
+      old: fee ₦151.00 = tax ₦15.10 + costs ₦0.00 + agent ₦60.40 + supervisor ₦15.10 + margin ₦60.40
+      new: fee ₦152.00 = tax ₦15.20 + costs ₦0.00 + agent ₦60.80 + supervisor ₦15.20 + margin ₦60.80
+      change: fee ₦1.00 = tax ₦0.10 + costs ₦0.00 + agent ₦0.40 + supervisor ₦0.10 + margin ₦0.40
+      At a loss for the company: was 0, now 0
+
+    Average per withdrawal
+      old: fee ₦50.33 = tax ₦5.03 + costs ₦0.00 + agent ₦20.13 + supervisor ₦5.03 + margin ₦20.14
+      new: fee ₦50.67 = tax ₦5.07 + costs ₦0.00 + agent ₦20.27 + supervisor ₦5.07 + margin ₦20.26
+      change: fee ₦0.34 = tax ₦0.04 + costs ₦0.00 + agent ₦0.14 + supervisor ₦0.04 + margin ₦0.12
+
+    """
+  run_compare_on(day, current, proposed, "--withdrawals day.txt --average", got => {
+    expect got == CommandResult { stdout }
+  })
+}
