@@ -1,5 +1,8 @@
 // What would change if proposed prices replaced the current ones.
-import ./audit { BestSplits, Findings, Problem, Splits, Splitter, Tolerances, size_of }
+import ./audit
+import ./best_splits { BestSplits }
+import ./findings { Findings, Problem, Splits, Splitter, Tolerances }
+import ./meaning { size_of }
 import ./money { Amount, Money, Price }
 import ./ranges { Range, are_apart, is_reported }
 import ./schedule { Breakdown, Party, Schedule }
@@ -133,7 +136,7 @@ spec fn Comparison.is_shown_by(self, splits: Splits, splitter: Splitter) -> Bool
   every range in splits.ranges {
     part = splits.best_part(range.worst)
     @proposed.minimum <= part <= range.worst - @proposed.minimum
-      and audit.gain(@proposed, splitter, range.worst, part)
+      and meaning.gain(@proposed, splitter, range.worst, part)
         == size_of(@proposed, :split(splitter), range.worst)
   }
 }

@@ -3,7 +3,9 @@ import io
 import system
 import ./audit
 import ./comparison { Comparison }
+import ./findings { Tolerances }
 import ./formula_text { Mistake, mistake }
+import ./meaning
 import ./money { Amount, Price }
 import ./report
 import ./schedule { Schedule }
@@ -18,9 +20,9 @@ type Command =
   | compare(old: cli.File, new: cli.File, Check, Compare)  // show what new prices make worse
 
 data Check {
-  all: Bool,                            // list every range, and not just the worst few
-  jump: Sum = Sum(audit.default_jump),  // report a change of more than this for one more naira
-  gain: Sum = Sum(0),                   // report a split that gains more than this
+  all: Bool,                               // list every range, and not just the worst few
+  jump: Sum = Sum(findings.default_jump),  // report a change of more than this for one more naira
+  gain: Sum = Sum(0),                      // report a split that gains more than this
 }
 
 data Compare {
@@ -59,13 +61,13 @@ fn load(file: cli.File) -> Schedule {
 
 fn check(prices: Schedule, options: Check) -> Outcome {
   // A schedule passes just when it has no loss, and no jump or split beyond what the options allow.
-  spec allowed = audit.Tolerances { jump: options.jump.price, gain: options.gain.price }
-  claim result.exit_code == if audit.is_sound(prices, allowed) { 0 } else { 1 }
+  spec allowed = Tolerances { jump: options.jump.price, gain: options.gain.price }
+  claim result.exit_code == if meaning.is_sound(prices, allowed) { 0 } else { 1 }
 
-  tolerances = audit.Tolerances { jump: options.jump.price, gain: options.gain.price }
+  tolerances = Tolerances { jump: options.jump.price, gain: options.gain.price }
   found = audit.examine(prices, tolerances)
   Outcome {
-    output: report.findings(prices, found, tolerances, options.all),
+    output: report.examination(prices, found, tolerances, options.all),
     exit_code: if found.is_empty() { 0 } else { exit_warned },
   }
 }
@@ -101,10 +103,10 @@ fn compare(
   shows_average: Bool,
 ) -> Outcome {
   // The verdict goes by the warnings alone, and so not by the withdrawals or who is worse off.
-  spec allowed = audit.Tolerances { jump: options.jump.price, gain: options.gain.price }
+  spec allowed = Tolerances { jump: options.jump.price, gain: options.gain.price }
   claim result.exit_code == if prices.is_no_worse(allowed) { 0 } else { 1 }
 
-  tolerances = audit.Tolerances { jump: options.jump.price, gain: options.gain.price }
+  tolerances = Tolerances { jump: options.jump.price, gain: options.gain.price }
   found = prices.new_or_worse(tolerances)
   var output = report.changes(prices, found, tolerances, options.all)
   if amounts is some(listed) {

@@ -1,7 +1,9 @@
 // All that the command prints on standard output.
 import unicode
-import ./audit { Findings, Splitter, Tolerances }
+import ./audit
+import ./best_splits
 import ./comparison { Comparison, Stakeholder }
+import ./findings { Findings, Splitter, Tolerances }
 import ./money { Money, show, show_amount, show_kobo, show_range }
 import ./ranges { Range }
 import ./schedule { Breakdown, Party, Schedule }
@@ -31,7 +33,7 @@ pub fn explanation(prices: Schedule, amount: Int) -> Text {
 }
 
 // Unless `shows_all` is set, each kind of warning is cut down to its worst few ranges.
-pub fn findings(
+pub fn examination(
   prices: Schedule,
   found: Findings,
   tolerances: Tolerances,
@@ -86,7 +88,7 @@ fn add_warnings(
     text += listing.section(
       "{wording(splitter).title}{beyond}",
       splits.ranges,
-      amount => audit.gain_by(prices, splitter, amount, splits.best_part(amount)),
+      amount => best_splits.gain_by(prices, splitter, amount, splits.best_part(amount)),
       range => split(prices, splitter, range, splits.best_part(range.worst)),
     )
   }

@@ -1,0 +1,73 @@
+// What an audit looks for, and what it finds.
+import ./money { Price }
+import ./ranges { Range }
+import ./schedule { Party }
+
+// Who would gain by making one withdrawal into two.
+pub type Splitter = customer | agent
+
+// Each of these has a section in the report.
+pub spec type Problem = loss(Party) | jump | split(Splitter)
+
+// The smallest banknote. Much less, and rounding to the naira would pass for a sudden jump.
+pub const default_jump: Price = 5
+
+// A warning takes more than this.
+pub data Tolerances { jump: Price = default_jump, gain: Price = 0 }
+
+// In kobo, like the sizes below.
+pub spec fn Tolerances.of(self, problem: Problem) -> Int {
+  match problem {
+    :loss(_) => 0
+    :jump => @jump.units
+    :split(_) => @gain.units
+  }
+}
+
+pub data Splits { ranges: List<Range>, minimum: Int, parts: List<Int> }
+
+// Returns one of the two withdrawals in the best split of `amount`.
+pub fn Splits.best_part(self, amount: Int) -> Int { @minimum + @parts[amount - 2 * @minimum] }
+
+pub data Findings {
+  company_losses: List<Range>,
+  agent_losses: List<Range>,
+  supervisor_losses: List<Range>,
+  jumps: List<Range>,
+  customer_splits: Splits,
+  agent_splits: Splits,
+}
+
+pub fn Findings.losses(self, party: Party) -> [Range] {
+  match party {
+    :company => @company_losses
+    :agent => @agent_losses
+    :supervisor => @supervisor_losses
+  }
+}
+
+pub fn Findings.splits(self, splitter: Splitter) -> read Splits {
+  match splitter {
+    :customer => @customer_splits
+    :agent => @agent_splits
+  }
+}
+
+pub spec fn Findings.of(self, problem: Problem) -> [Range] {
+  match problem {
+    :loss(party) => @losses(party)
+    :jump => @jumps
+    :split(splitter) => @splits(splitter).ranges
+  }
+}
+
+pub fn Findings.is_empty(self) -> Bool {
+  claim result == every problem: Problem { @of(problem).is_empty() }
+
+  prove @of(:jump) == @jumps
+  prove every party: Party { @of(:loss(party)) == @losses(party) }
+  prove every splitter: Splitter { @of(:split(splitter)) == @splits(splitter).ranges }
+  Party.all.all(party => @losses(party).is_empty())
+    and @jumps.is_empty()
+    and Splitter.all.all(splitter => @splits(splitter).ranges.is_empty())
+}
