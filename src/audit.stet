@@ -1,6 +1,6 @@
 // Searches every amount of one schedule for losses, jumps and worthwhile splits.
-import ./best_splits { BestSplits }
-import ./findings { Findings, Problem, Splits, Splitter, Tolerances }
+import ./best_splits { BestSplits, Splitter }
+import ./findings { Findings, Problem, Splits, Tolerances }
 import ./meaning { gain, is_sound, jumps_at, size_of }
 import ./money { Money, Price }
 import ./ranges { Range, are_apart, is_reported }
@@ -107,7 +107,7 @@ fn find_splits(prices: Schedule, splitter: Splitter, tolerance: Price) -> Splits
   }
 
   claim every range in result.ranges, amount in range.first..=range.last {
-    part = result.best_part(amount)
+    part = result.parts.of(amount)
     minimum <= part <= amount - minimum
       and amount <= prices.limit
       and tolerance.units < gain(prices, splitter, amount, part) <= range.harm.units
@@ -115,7 +115,7 @@ fn find_splits(prices: Schedule, splitter: Splitter, tolerance: Price) -> Splits
 
   claim every range in result.ranges {
     range.first <= range.worst <= range.last
-      and range.harm.units == gain(prices, splitter, range.worst, result.best_part(range.worst))
+      and range.harm.units == gain(prices, splitter, range.worst, result.parts.of(range.worst))
   }
 
   // No split of any amount in a range gains more than its example, or as much lower down.
@@ -129,7 +129,7 @@ fn find_splits(prices: Schedule, splitter: Splitter, tolerance: Price) -> Splits
   claim are_apart(result.ranges)
 
   best = BestSplits(prices, splitter, prices.limit)
-  best.with_ranges(best.beyond(tolerance))
+  Splits { ranges: best.beyond(tolerance), parts: best.parts }
 }
 
 // check warns just where a problem's size is beyond the tolerance, which is what compare goes by.

@@ -51,7 +51,7 @@ const two_bands = """
 test "a customer gains where both parts fit in the cheaper band" {
   splits = examine(schedule_text.read(two_bands)).customer_splits
   expect splits.ranges == [Range { first: 5001, last: 10_000, worst: 5001, harm: 50 }]
-  expect splits.best_part(10_000) == 5000
+  expect splits.parts.of(10_000) == 5000
 }
 
 test "an agent gains by getting round the cap, if that's more than the tolerance" {

@@ -1,26 +1,38 @@
 // The best way to make each withdrawal into two, for the customer or for the agent.
-import ./findings { Splits, Splitter }
 import ./meaning { gain, size_of }
 import ./money { Money, Price }
 import ./ranges { Range }
 import ./schedule { Breakdown, Schedule }
 import ./split { Cost }
 
-// Both lists count up from the minimum, so `parts` begins with the split of twice the minimum.
-pub type BestSplits { minimum: Int, costs: List<Cost>, parts: List<Int> }
+// Who would gain by making one withdrawal into two.
+pub type Splitter = customer | agent
+
+// One of the two withdrawals in the best split of each amount, less the minimum.
+pub type BestParts { minimum: Int, above_minimum: List<Int> }
+
+// Both withdrawals are at least the minimum, so this is the first amount that has a split.
+fn BestParts.first(self) -> Int { 2 * @minimum }
+
+pub fn BestParts.of(self, amount: Int) -> Int { @minimum + @above_minimum[amount - @first()] }
+
+// `costs` has what each amount costs the splitter, from the minimum up.
+pub type BestSplits { costs: List<Cost>, pub readonly parts: BestParts }
 
 // Whether this has the cost and the cheapest split of each covered amount, up to `last`.
 pub spec fn BestSplits.is_for(self, prices: Schedule, splitter: Splitter, last: Int) -> Bool {
-  @minimum == prices.minimum
+  @parts.minimum == prices.minimum
     and @costs.size == max(min(last, prices.limit) - prices.minimum + 1, 0)
-    and @parts.size == @costs.size
+    and @parts.above_minimum.size == @costs.size
     and (every at in 0..@costs.size {
       @costs[at].units == match splitter {
-        :customer => prices.fee_on(@minimum + at)
-        :agent => -prices.kept_on(@minimum + at, :agent)
+        :customer => prices.fee_on(prices.minimum + at)
+        :agent => -prices.kept_on(prices.minimum + at, :agent)
       }
     })
-    and every total in 0..@costs.size { split.is_cheapest(@costs, total, @parts[total]) }
+    and every total in 0..@costs.size {
+      split.is_cheapest(@costs, total, @parts.above_minimum[total])
+    }
 }
 
 // Searches for the best split of each amount that the schedule covers, up to `last`.
@@ -30,9 +42,13 @@ pub inline fn BestSplits.new(prices: Schedule, splitter: Splitter, last: Int) ->
 
   count = max(min(last, prices.limit) - prices.minimum + 1, 0)
   costs = List.filled_by(count, at => Cost(cost_to(splitter, prices.price(prices.minimum + at))))
-  parts = split.cheapest_parts(costs, split.choose_stride(costs))
-  BestSplits { minimum: prices.minimum, costs, parts }
+  above_minimum = split.cheapest_parts(costs, split.choose_stride(costs))
+  BestSplits { costs, parts: BestParts { minimum: prices.minimum, above_minimum } }
 }
+
+fn BestSplits.last(self) -> Int { @parts.minimum + @costs.size - 1 }
+
+fn BestSplits.cost_of(self, amount: Int) -> Cost { @costs[amount - @parts.minimum] }
 
 // It's zero if no split gains anything, or the search didn't cover the amount.
 pub fn BestSplits.gain_at(self, amount: Int) -> Money {
@@ -42,18 +58,13 @@ pub fn BestSplits.gain_at(self, amount: Int) -> Money {
     }
   }
 
-  if amount < 2 * @minimum or amount - @minimum >= @costs.size { return 0 }
-  total = amount - 2 * @minimum
-  max(@costs[amount - @minimum] - (@costs[@parts[total]] + @costs[total - @parts[total]]), 0)
+  if not @parts.first() <= amount <= @last() { return 0 }
+  part = @parts.of(amount)
+  max(@cost_of(amount) - (@cost_of(part) + @cost_of(amount - part)), 0)
 }
 
 pub fn BestSplits.beyond(self, tolerance: Price) -> List<Range> {
-  ranges.find(2 * @minimum, @minimum + @costs.size - 1, tolerance, amount => @gain_at(amount))
-}
-
-// Keeps just what it takes to show an example of each range.
-pub fn BestSplits.with_ranges(take self, found: [Range]) -> Splits {
-  Splits { ranges: found, minimum: @minimum, parts: @parts }
+  ranges.find(@parts.first(), @last(), tolerance, amount => @gain_at(amount))
 }
 
 // What the splitter gains by this one split, whether or not it's the best.

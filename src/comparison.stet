@@ -1,7 +1,7 @@
 // What would change if proposed prices replaced the current ones.
 import ./audit
-import ./best_splits { BestSplits }
-import ./findings { Findings, Problem, Splits, Splitter, Tolerances }
+import ./best_splits { BestSplits, Splitter }
+import ./findings { Findings, Problem, Splits, Tolerances }
 import ./meaning { size_of }
 import ./money { Amount, Money, Price }
 import ./ranges { Range, are_apart, is_reported }
@@ -134,7 +134,7 @@ spec fn Comparison.is_listed_by(self, found: [Range], problem: Problem, toleranc
 // Whether the split that's shown for each range is allowed, and is the best under the new prices.
 spec fn Comparison.is_shown_by(self, splits: Splits, splitter: Splitter) -> Bool {
   every range in splits.ranges {
-    part = splits.best_part(range.worst)
+    part = splits.parts.of(range.worst)
     @proposed.minimum <= part <= range.worst - @proposed.minimum
       and meaning.gain(@proposed, splitter, range.worst, part)
         == size_of(@proposed, :split(splitter), range.worst)
@@ -204,7 +204,7 @@ fn Comparison.worse_splits(self, splitter: Splitter, tolerance: Price) -> Splits
     growth(was.gain_at(amount), now.gain_at(amount), tolerance)
   })
 
-  now.with_ranges(found)
+  Splits { ranges: found, parts: now.parts }
 }
 
 // Leaving the prices as they are makes nothing worse.

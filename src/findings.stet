@@ -1,10 +1,8 @@
 // What an audit looks for, and what it finds.
+import ./best_splits { BestParts, Splitter }
 import ./money { Price }
 import ./ranges { Range }
 import ./schedule { Party }
-
-// Who would gain by making one withdrawal into two.
-pub type Splitter = customer | agent
 
 // Each of these has a section in the report.
 pub spec type Problem = loss(Party) | jump | split(Splitter)
@@ -24,10 +22,8 @@ pub spec fn Tolerances.of(self, problem: Problem) -> Int {
   }
 }
 
-pub data Splits { ranges: List<Range>, minimum: Int, parts: List<Int> }
-
-// Returns one of the two withdrawals in the best split of `amount`.
-pub fn Splits.best_part(self, amount: Int) -> Int { @minimum + @parts[amount - 2 * @minimum] }
+// Where a split gains, and what it takes to show an example.
+pub data Splits { ranges: List<Range>, parts: BestParts }
 
 pub data Findings {
   company_losses: List<Range>,

@@ -1,9 +1,9 @@
 // All that the command prints on standard output.
 import unicode
 import ./audit
-import ./best_splits
+import ./best_splits { Splitter }
 import ./comparison { Comparison, Stakeholder }
-import ./findings { Findings, Splitter, Tolerances }
+import ./findings { Findings, Tolerances }
 import ./money { Money, show, show_amount, show_kobo, show_range }
 import ./ranges { Range }
 import ./schedule { Breakdown, Party, Schedule }
@@ -88,8 +88,8 @@ fn add_warnings(
     text += listing.section(
       "{wording(splitter).title}{beyond}",
       splits.ranges,
-      amount => best_splits.gain_by(prices, splitter, amount, splits.best_part(amount)),
-      range => split(prices, splitter, range, splits.best_part(range.worst)),
+      amount => best_splits.gain_by(prices, splitter, amount, splits.parts.of(amount)),
+      range => split(prices, splitter, range, splits.parts.of(range.worst)),
     )
   }
 }
