@@ -1,7 +1,7 @@
 // Searches every amount of one schedule for losses, jumps and worthwhile splits.
 import ./best_splits { BestSplits, Splitter }
 import ./findings { Findings, Problem, Splits, Tolerances }
-import ./meaning { gain, is_sound, jumps_at, size_of }
+import ./meaning { kobo_gained, is_sound, jumps_by_more_than, size_of }
 import ./money { Money, Price }
 import ./ranges { Range, are_apart, is_reported }
 import ./schedule { Party, Schedule }
@@ -68,7 +68,7 @@ pub fn loss_at(prices: Schedule, party: Party, amount: Int) -> Money {
 
 fn find_jumps(prices: Schedule, tolerance: Price) -> List<Range> {
   claim every amount in prices.minimum + 1..=prices.limit {
-    is_reported(result, amount) == jumps_at(prices, amount, tolerance)
+    is_reported(result, amount) == jumps_by_more_than(prices, amount, tolerance)
   }
 
   claim every range in result {
@@ -76,9 +76,13 @@ fn find_jumps(prices: Schedule, tolerance: Price) -> List<Range> {
   }
 
   // The example jumps by just `harm`. Nothing in its range jumps by more, or as much lower down.
-  claim every range in result { jumps_at(prices, range.worst, range.harm - 0.01) }
+  claim every range in result { jumps_by_more_than(prices, range.worst, range.harm - 0.01) }
   claim every range in result, amount in range.first..=range.last {
-    not jumps_at(prices, amount, if amount < range.worst { range.harm - 0.01 } else { range.harm })
+    not jumps_by_more_than(
+      prices,
+      amount,
+      if amount < range.worst { range.harm - 0.01 } else { range.harm },
+    )
   }
 
   claim are_apart(result)
@@ -103,25 +107,28 @@ pub fn jump_at(prices: Schedule, amount: Int) -> Money {
 fn find_splits(prices: Schedule, splitter: Splitter, tolerance: Price) -> Splits {
   spec minimum = prices.minimum
   claim every amount in minimum..=prices.limit, part in minimum..=amount - minimum {
-    if gain(prices, splitter, amount, part) > tolerance.units { is_reported(result.ranges, amount) }
+    if kobo_gained(prices, splitter, amount, part) > tolerance.units {
+      is_reported(result.ranges, amount)
+    }
   }
 
   claim every range in result.ranges, amount in range.first..=range.last {
     part = result.parts.of(amount)
     minimum <= part <= amount - minimum
       and amount <= prices.limit
-      and tolerance.units < gain(prices, splitter, amount, part) <= range.harm.units
+      and tolerance.units < kobo_gained(prices, splitter, amount, part) <= range.harm.units
   }
 
   claim every range in result.ranges {
     range.first <= range.worst <= range.last
-      and range.harm.units == gain(prices, splitter, range.worst, result.parts.of(range.worst))
+      and range.harm.units
+        == kobo_gained(prices, splitter, range.worst, result.parts.of(range.worst))
   }
 
   // No split of any amount in a range gains more than its example, or as much lower down.
   claim every range in result.ranges, amount in range.first..=range.last {
     every part in minimum..=amount - minimum {
-      gained = gain(prices, splitter, amount, part)
+      gained = kobo_gained(prices, splitter, amount, part)
       if amount < range.worst { gained < range.harm.units } else { gained <= range.harm.units }
     }
   }

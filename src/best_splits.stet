@@ -1,5 +1,5 @@
 // The best way to make each withdrawal into two, for the customer or for the agent.
-import ./meaning { gain, size_of }
+import ./meaning { kobo_gained, size_of }
 import ./money { Money, Price }
 import ./ranges { Range }
 import ./schedule { Breakdown, Schedule }
@@ -51,7 +51,7 @@ fn BestSplits.last(self) -> Int { @parts.minimum + @costs.size - 1 }
 fn BestSplits.cost_of(self, amount: Int) -> Cost { @costs[amount - @parts.minimum] }
 
 // It's zero if no split gains anything, or the search didn't cover the amount.
-pub fn BestSplits.gain_at(self, amount: Int) -> Money {
+pub fn BestSplits.best_gain_at(self, amount: Int) -> Money {
   claim every prices: Schedule, splitter: Splitter, last: Int {
     if @is_for(prices, splitter, last) and amount <= last {
       result.units == size_of(prices, :split(splitter), amount)
@@ -64,12 +64,12 @@ pub fn BestSplits.gain_at(self, amount: Int) -> Money {
 }
 
 pub fn BestSplits.beyond(self, tolerance: Price) -> List<Range> {
-  ranges.find(@parts.first(), @last(), tolerance, amount => @gain_at(amount))
+  ranges.find(@parts.first(), @last(), tolerance, amount => @best_gain_at(amount))
 }
 
 // What the splitter gains by this one split, whether or not it's the best.
-pub fn gain_by(prices: Schedule, splitter: Splitter, amount: Int, part: Int) -> Money {
-  claim result.units == gain(prices, splitter, amount, part)
+pub fn gain_of_one_split(prices: Schedule, splitter: Splitter, amount: Int, part: Int) -> Money {
+  claim result.units == kobo_gained(prices, splitter, amount, part)
 
   cost_to(splitter, prices.price(amount))
     - (cost_to(splitter, prices.price(part)) + cost_to(splitter, prices.price(amount - part)))

@@ -136,7 +136,7 @@ spec fn Comparison.is_shown_by(self, splits: Splits, splitter: Splitter) -> Bool
   every range in splits.ranges {
     part = splits.parts.of(range.worst)
     @proposed.minimum <= part <= range.worst - @proposed.minimum
-      and meaning.gain(@proposed, splitter, range.worst, part)
+      and meaning.kobo_gained(@proposed, splitter, range.worst, part)
         == size_of(@proposed, :split(splitter), range.worst)
   }
 }
@@ -201,7 +201,7 @@ fn Comparison.worse_splits(self, splitter: Splitter, tolerance: Price) -> Splits
   last = now.beyond(tolerance).last()?.last else 0
   was = BestSplits(@current, splitter, last)
   found = ranges.find(@proposed.minimum, last, 0, amount => {
-    growth(was.gain_at(amount), now.gain_at(amount), tolerance)
+    growth(was.best_gain_at(amount), now.best_gain_at(amount), tolerance)
   })
 
   Splits { ranges: found, parts: now.parts }

@@ -13,10 +13,10 @@ pub spec fn is_sound(prices: Schedule, tolerances: Tolerances) -> Bool {
     parts.margin >= 0
       and parts.agent >= 0
       and parts.supervisor >= 0
-      and (amount == minimum or not jumps_at(prices, amount, tolerances.jump))
+      and (amount == minimum or not jumps_by_more_than(prices, amount, tolerances.jump))
       and every part in minimum..=amount - minimum {
-        gain(prices, :customer, amount, part) <= tolerances.gain.units
-          and gain(prices, :agent, amount, part) <= tolerances.gain.units
+        kobo_gained(prices, :customer, amount, part) <= tolerances.gain.units
+          and kobo_gained(prices, :agent, amount, part) <= tolerances.gain.units
       }
   }
 }
@@ -33,7 +33,7 @@ pub spec fn size_of(prices: Schedule, problem: Problem, amount: Int) -> Int {
       0
     }
     :jump => if amount == prices.minimum { 0 } else { largest_change(prices, amount) }
-    :split(splitter) => best_gain(prices, splitter, amount, amount - prices.minimum)
+    :split(splitter) => most_kobo_gained(prices, splitter, amount, amount - prices.minimum)
   }
 }
 
@@ -49,7 +49,7 @@ spec fn largest_change(prices: Schedule, amount: Int) -> Int {
 }
 
 // Whether the fee, or what any party keeps, differs by more than `size` from a naira below.
-pub spec fn jumps_at(prices: Schedule, amount: Int, size: Money) -> Bool {
+pub spec fn jumps_by_more_than(prices: Schedule, amount: Int, size: Money) -> Bool {
   before = prices.price(amount - 1)
   after = prices.price(amount)
   not (-size <= after.fee - before.fee <= size
@@ -59,7 +59,7 @@ pub spec fn jumps_at(prices: Schedule, amount: Int, size: Money) -> Bool {
 }
 
 // What the splitter gains, in kobo, if `amount` is withdrawn as `part` and the rest.
-pub spec fn gain(prices: Schedule, splitter: Splitter, amount: Int, part: Int) -> Int {
+pub spec fn kobo_gained(prices: Schedule, splitter: Splitter, amount: Int, part: Int) -> Int {
   rest = amount - part
   match splitter {
     :customer => prices.fee_on(amount) - prices.fee_on(part) - prices.fee_on(rest)
@@ -69,15 +69,20 @@ pub spec fn gain(prices: Schedule, splitter: Splitter, amount: Int, part: Int) -
 }
 
 // Tries every part from the minimum to `last`, and gives 0 if none of them gains.
-spec fn best_gain(prices: Schedule, splitter: Splitter, amount: Int, last: Int) -> Int {
+spec fn most_kobo_gained(prices: Schedule, splitter: Splitter, amount: Int, last: Int) -> Int {
   claim result >= 0
-  claim every part in prices.minimum..=last { gain(prices, splitter, amount, part) <= result }
+  claim every part in prices.minimum..=last {
+    kobo_gained(prices, splitter, amount, part) <= result
+  }
 
   claim result == 0
-    or any part in prices.minimum..=last { gain(prices, splitter, amount, part) == result }
+    or any part in prices.minimum..=last { kobo_gained(prices, splitter, amount, part) == result }
 
   decreases last
 
   if last < prices.minimum { return 0 }
-  max(best_gain(prices, splitter, amount, last - 1), gain(prices, splitter, amount, last))
+  max(
+    most_kobo_gained(prices, splitter, amount, last - 1),
+    kobo_gained(prices, splitter, amount, last),
+  )
 }

@@ -88,7 +88,7 @@ fn add_warnings(
     text += listing.section(
       "{wording(splitter).title}{beyond}",
       splits.ranges,
-      amount => best_splits.gain_by(prices, splitter, amount, splits.parts.of(amount)),
+      amount => best_splits.gain_of_one_split(prices, splitter, amount, splits.parts.of(amount)),
       range => split(prices, splitter, range, splits.parts.of(range.worst)),
     )
   }
