@@ -55,7 +55,7 @@ fn find_losses(prices: Schedule, party: Party) -> List<Range> {
 
   claim are_apart(result)
 
-  ranges.find(prices.minimum, prices.limit, 0, amount => -prices.price(amount).kept_by(party))
+  ranges.find(prices.minimum, prices.limit, 0, amount => loss_at(prices, party, amount))
 }
 
 // It's zero if the party loses nothing, or the schedule doesn't cover the amount.
