@@ -1,8 +1,9 @@
 // Searches every amount of one schedule for losses, jumps and worthwhile splits.
-import ./best_splits { BestSplits, Splitter }
-import ./findings { Findings, Problem, Splits, Tolerances }
-import ./meaning { kobo_gained, is_sound, jumps_by_more_than, size_of }
+import ./best_splits { BestSplits }
+import ./findings { Findings, Splits }
+import ./meaning { is_sound, jumps_by_more_than, kobo_gained, size_of }
 import ./money { Money, Price }
+import ./problems { Problem, Splitter, Tolerances }
 import ./ranges { Range, are_apart, is_reported }
 import ./schedule { Party, Schedule }
 

@@ -1,12 +1,10 @@
 // The best way to make each withdrawal into two, for the customer or for the agent.
 import ./meaning { kobo_gained, size_of }
 import ./money { Money, Price }
+import ./problems { Splitter }
 import ./ranges { Range }
 import ./schedule { Breakdown, Schedule }
 import ./split { Cost }
-
-// Who would gain by making one withdrawal into two.
-pub type Splitter = customer | agent
 
 // One of the two withdrawals in the best split of each amount, less the minimum.
 pub type BestParts { minimum: Int, above_minimum: List<Int> }

@@ -1,9 +1,10 @@
 // What would change if proposed prices replaced the current ones.
 import ./audit
-import ./best_splits { BestSplits, Splitter }
-import ./findings { Findings, Problem, Splits, Tolerances }
+import ./best_splits { BestSplits }
+import ./findings { Findings, Splits }
 import ./meaning { size_of }
 import ./money { Amount, Money, Price }
+import ./problems { Problem, Splitter, Tolerances }
 import ./ranges { Range, are_apart, is_reported }
 import ./schedule { Breakdown, Party, Schedule }
 

@@ -1,26 +1,8 @@
-// What an audit looks for, and what it finds.
-import ./best_splits { BestParts, Splitter }
-import ./money { Price }
+// What an audit or a comparison finds.
+import ./best_splits { BestParts }
+import ./problems { Problem, Splitter }
 import ./ranges { Range }
 import ./schedule { Party }
-
-// Each of these has a section in the report.
-pub spec type Problem = loss(Party) | jump | split(Splitter)
-
-// The smallest banknote. Much less, and rounding to the naira would pass for a sudden jump.
-pub const default_jump: Price = 5
-
-// A warning takes more than this.
-pub data Tolerances { jump: Price = default_jump, gain: Price = 0 }
-
-// In kobo, like the sizes below.
-pub spec fn Tolerances.of(self, problem: Problem) -> Int {
-  match problem {
-    :loss(_) => 0
-    :jump => @jump.units
-    :split(_) => @gain.units
-  }
-}
 
 // Where a split gains, and what it takes to show an example.
 pub data Splits { ranges: List<Range>, parts: BestParts }

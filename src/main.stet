@@ -3,10 +3,10 @@ import io
 import system
 import ./audit
 import ./comparison { Comparison }
-import ./findings { Tolerances }
 import ./formula_text { Mistake, mistake }
 import ./meaning
 import ./money { Amount, Price }
+import ./problems { Tolerances }
 import ./report
 import ./schedule { Schedule }
 import ./schedule_text
@@ -21,7 +21,7 @@ type Command =
 
 data Check {
   all: Bool,                               // list every range, and not just the worst few
-  jump: Sum = Sum(findings.default_jump),  // report a change of more than this for one more naira
+  jump: Sum = Sum(problems.default_jump),  // report a change of more than this for one more naira
   gain: Sum = Sum(0),                      // report a split that gains more than this
 }
 

@@ -1,8 +1,7 @@
 // What each problem means, put as plainly as possible. None of this runs. The claims of the audit
 // and of the comparison hold their code to it, so it has to stay apart from that code.
-import ./best_splits { Splitter }
-import ./findings { Problem, Tolerances }
 import ./money { Money }
+import ./problems { Problem, Splitter, Tolerances }
 import ./schedule { Schedule }
 
 // Whether there's nothing to warn of at any amount.

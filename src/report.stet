@@ -1,10 +1,11 @@
 // All that the command prints on standard output.
 import unicode
 import ./audit
-import ./best_splits { Splitter }
+import ./best_splits
 import ./comparison { Comparison, Stakeholder }
-import ./findings { Findings, Tolerances }
+import ./findings { Findings }
 import ./money { Money, show, show_amount, show_kobo, show_range }
+import ./problems { Splitter, Tolerances }
 import ./ranges { Range }
 import ./schedule { Breakdown, Party, Schedule }
 import ./totals { Sums, Totals }
