@@ -3,6 +3,7 @@ import io
 import system
 import ./audit
 import ./comparison { Comparison }
+import ./comparison_report
 import ./formula_text { Mistake, mistake }
 import ./meaning
 import ./money { Amount, Price }
@@ -108,11 +109,13 @@ fn compare(
 
   tolerances = Tolerances { jump: options.jump.price, gain: options.gain.price }
   found = prices.new_or_worse(tolerances)
-  var output = report.changes(prices, found, tolerances, options.all)
+  var output = comparison_report.coverage(prices)
+    + comparison_report.worse_off(prices, options.all)
+    + comparison_report.new_or_worse(prices.proposed, found, tolerances, options.all)
   if amounts is some(listed) {
     added_up = totals.add_up(prices, listed)
-    output += report.withdrawal_totals(added_up)
-    if shows_average { output += report.averages(added_up) }
+    output += comparison_report.withdrawal_totals(added_up)
+    if shows_average { output += comparison_report.averages(added_up) }
   }
 
   Outcome { output, exit_code: if found.is_empty() { 0 } else { exit_warned } }

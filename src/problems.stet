@@ -6,7 +6,7 @@ import ./schedule { Party }
 pub type Splitter = customer | agent
 
 // Each of these has a section in the report.
-pub spec type Problem = loss(Party) | jump | split(Splitter)
+pub type Problem = loss(Party) | jump | split(Splitter)
 
 // The smallest banknote. Much less, and rounding to the naira would pass for a sudden jump.
 pub const default_jump: Price = 5

@@ -1,0 +1,91 @@
+// What `compare` prints, in the order in which it's printed.
+import ./audit
+import ./best_splits
+import ./comparison { Comparison, Stakeholder }
+import ./findings { Findings }
+import ./money { Money, show, show_amount, show_range }
+import ./problems { Problem, Tolerances }
+import ./report { equation, equation_of_sums, section }
+import ./schedule { Schedule }
+import ./totals { Sums, Totals }
+
+pub fn coverage(prices: Comparison) -> Text {
+  var text = "Compared every whole-naira amount from {show_range(prices.first, prices.last)}.\n"
+  for stretch in prices.unshared() {
+    which = if stretch.is_proposed { "new" } else { "old" }
+    text += "Only the {which} schedule covers {show_range(stretch.first, stretch.last)}.\n"
+  }
+
+  text
+}
+
+pub fn worse_off(prices: Comparison, shows_all: Bool) -> Text {
+  var text = ""
+  for who in Stakeholder.all {
+    text += section("Worse for the {who.name}", prices.worse_for(who), shows_all, range => {
+      "at {show_amount(range.worst)} by {show(range.harm)}\n"
+        + "    old: {equation(prices.current.price(range.worst))}\n"
+        + "    new: {equation(prices.proposed.price(range.worst))}"
+    })
+  }
+
+  text
+}
+
+// `found` is from `Comparison.new_or_worse`, which measures how much each problem has grown.
+pub fn new_or_worse(
+  proposed: Schedule,
+  found: Findings,
+  tolerances: Tolerances,
+  shows_all: Bool,
+) -> Text {
+  var text = ""
+  for listed in report.warnings(found, tolerances) {
+    text += section("{listed.title} (new or worse)", listed.ranges, shows_all, range => {
+      now = size_now(proposed, found, listed.problem, range.worst)
+      was = now - range.harm
+      report.example(proposed, found, listed.problem, range.worst, size: now)
+        + "\n    was {show(was)}, now {show(now)}"
+    })
+  }
+
+  text
+}
+
+fn size_now(proposed: Schedule, found: Findings, problem: Problem, amount: Int) -> Money {
+  match problem {
+    :loss(party) => audit.loss_at(proposed, party, amount)
+    :jump => audit.jump_at(proposed, amount)
+    :split(splitter) => {
+      part = found.splits(splitter).parts.of(amount)
+      best_splits.gain_of_one_split(proposed, splitter, amount, part)
+    }
+  }
+}
+
+pub fn withdrawal_totals(found: Totals) -> Text {
+  var text = "\nTotals for {found.counted.with_noun("withdrawal")}\n"
+    + old_new_and_change(found.current.sums, found.proposed.sums)
+    + "  At a loss for the company: was {found.current.at_a_loss.with_commas()}, "
+    + "now {found.proposed.at_a_loss.with_commas()}\n"
+
+  if found.left_out > 0 {
+    text += "  Left out: {found.left_out.with_noun("withdrawal")} outside the compared amounts\n"
+  }
+
+  text
+}
+
+pub fn averages(found: Totals) -> Text {
+  if found.counted == 0 { return "\nAverage per withdrawal: none\n" }
+
+  was = found.current.sums.average(found.counted)
+  now = found.proposed.sums.average(found.counted)
+  "\nAverage per withdrawal\n" + old_new_and_change(was, now)
+}
+
+fn old_new_and_change(was: Sums, now: Sums) -> Text {
+  "  old: {equation_of_sums(was)}\n"
+    + "  new: {equation_of_sums(now)}\n"
+    + "  change: {equation_of_sums(was.change_to(now))}\n"
+}
