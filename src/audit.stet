@@ -7,6 +7,7 @@ import ./problems { Problem, Splitter, Tolerances }
 import ./ranges { Range, are_apart, is_reported }
 import ./schedule { Party, Schedule }
 
+// The figure that's measured is the size of each problem.
 pub fn examine(prices: Schedule, tolerances: Tolerances = Tolerances {}) -> Findings {
   claim result.is_empty() == is_sound(prices, tolerances)
   claim every party: Party { result.losses(party) == find_losses(prices, party) }
@@ -44,14 +45,14 @@ fn find_losses(prices: Schedule, party: Party) -> List<Range> {
 
   claim every range in result {
     prices.minimum <= range.first <= range.worst <= range.last <= prices.limit
-      and range.harm > 0
-      and prices.price(range.worst).kept_by(party) == -range.harm
+      and range.peak > 0
+      and prices.price(range.worst).kept_by(party) == -range.peak
   }
 
   // The example is the greatest loss in its range, and the lowest amount if several tie.
   claim every range in result, amount in range.first..=range.last {
     loss = -prices.price(amount).kept_by(party)
-    if amount < range.worst { loss < range.harm } else { loss <= range.harm }
+    if amount < range.worst { loss < range.peak } else { loss <= range.peak }
   }
 
   claim are_apart(result)
@@ -76,13 +77,13 @@ fn find_jumps(prices: Schedule, tolerance: Price) -> List<Range> {
     prices.minimum < range.first <= range.worst <= range.last <= prices.limit
   }
 
-  // The example jumps by just `harm`. Nothing in its range jumps by more, or as much lower down.
-  claim every range in result { jumps_by_more_than(prices, range.worst, range.harm - 0.01) }
+  // The example jumps by just `peak`. Nothing in its range jumps by more, or as much lower down.
+  claim every range in result { jumps_by_more_than(prices, range.worst, range.peak - 0.01) }
   claim every range in result, amount in range.first..=range.last {
     not jumps_by_more_than(
       prices,
       amount,
-      if amount < range.worst { range.harm - 0.01 } else { range.harm },
+      if amount < range.worst { range.peak - 0.01 } else { range.peak },
     )
   }
 
@@ -117,12 +118,12 @@ fn find_splits(prices: Schedule, splitter: Splitter, tolerance: Price) -> Splits
     part = result.parts.of(amount)
     minimum <= part <= amount - minimum
       and amount <= prices.limit
-      and tolerance.units < kobo_gained(prices, splitter, amount, part) <= range.harm.units
+      and tolerance.units < kobo_gained(prices, splitter, amount, part) <= range.peak.units
   }
 
   claim every range in result.ranges {
     range.first <= range.worst <= range.last
-      and range.harm.units
+      and range.peak.units
         == kobo_gained(prices, splitter, range.worst, result.parts.of(range.worst))
   }
 
@@ -130,7 +131,7 @@ fn find_splits(prices: Schedule, splitter: Splitter, tolerance: Price) -> Splits
   claim every range in result.ranges, amount in range.first..=range.last {
     every part in minimum..=amount - minimum {
       gained = kobo_gained(prices, splitter, amount, part)
-      if amount < range.worst { gained < range.harm.units } else { gained <= range.harm.units }
+      if amount < range.worst { gained < range.peak.units } else { gained <= range.peak.units }
     }
   }
 

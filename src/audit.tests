@@ -12,9 +12,9 @@ test "each party's losses are found, at both ends of the amounts too" {
     """)
 
   found = examine(prices)
-  expect found.losses(:company) == [Range { first: 10, last: 24, worst: 10, harm: 1.20 }]
-  expect found.losses(:agent) == [Range { first: 901, last: 1000, worst: 1000, harm: 1 }]
-  expect found.losses(:supervisor) == [Range { first: 10, last: 449, worst: 10, harm: 8.80 }]
+  expect found.losses(:company) == [Range { first: 10, last: 24, worst: 10, peak: 1.20 }]
+  expect found.losses(:agent) == [Range { first: 901, last: 1000, worst: 1000, peak: 1 }]
+  expect found.losses(:supervisor) == [Range { first: 10, last: 449, worst: 10, peak: 8.80 }]
 }
 
 test "breaking even isn't a loss" {
@@ -24,7 +24,7 @@ test "breaking even isn't a loss" {
 
 fn jumps_in(lines: Str, jump: Price = 1) -> List<(Int, Money)> {
   found = examine(schedule_text.read("minimum: 10\nlimit: 100\n{lines}"), Tolerances { jump })
-  found.jumps.map(range => (range.worst, range.harm))
+  found.jumps.map(range => (range.worst, range.peak))
 }
 
 test "the fee can jump up or down, and has to pass the tolerance" {
@@ -50,24 +50,24 @@ const two_bands = """
 
 test "a customer gains where both parts fit in the cheaper band" {
   splits = examine(schedule_text.read(two_bands)).customer_splits
-  expect splits.ranges == [Range { first: 5001, last: 10_000, worst: 5001, harm: 50 }]
+  expect splits.ranges == [Range { first: 5001, last: 10_000, worst: 5001, peak: 50 }]
   expect splits.parts.of(10_000) == 5000
 }
 
 test "an agent gains by getting round the cap, if that's more than the tolerance" {
   prices = schedule_text.read(two_bands)
   expect examine(prices).agent_splits.ranges
-    == [Range { first: 15_001, last: 20_000, worst: 20_000, harm: 50 }]
+    == [Range { first: 15_001, last: 20_000, worst: 20_000, peak: 50 }]
 
   found = examine(prices, Tolerances { gain: 49.99 })
   expect found.agent_splits.ranges
-    == [Range { first: 20_000, last: 20_000, worst: 20_000, harm: 50 }]
+    == [Range { first: 20_000, last: 20_000, worst: 20_000, peak: 50 }]
   expect examine(prices, Tolerances { gain: 50 }).customer_splits.ranges == []
 }
 
 test "neither part may be below the minimum" {
   expect examine(schedule_text.read("minimum: 5,000\n{two_bands}")).customer_splits.ranges
-    == [Range { first: 10_000, last: 10_000, worst: 10_000, harm: 50 }]
+    == [Range { first: 10_000, last: 10_000, worst: 10_000, peak: 50 }]
   found = examine(schedule_text.read("minimum: {each(10_001, 20_000)}\n{two_bands}"))
   expect found.customer_splits.ranges == [] and found.agent_splits.ranges == []
 }

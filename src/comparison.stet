@@ -80,7 +80,7 @@ spec fn Comparison.worse_by(self, who: Stakeholder, amount: Int) -> Int {
   }
 }
 
-// Finds where the customer would pay more, or anyone else keep less. The harm is the difference.
+// Finds where the customer would pay more, or anyone else keep less. A peak is the difference.
 pub fn Comparison.worse_for(self, who: Stakeholder) -> List<Range> {
   claim every amount: Int {
     is_reported(result, amount) == (@compares(amount) and @worse_by(who, amount) > 0)
@@ -143,7 +143,7 @@ spec fn Comparison.is_shown_by(self, splits: Splits, splitter: Splitter) -> Bool
 }
 
 // Finds the warnings on the proposed prices that are new or worse, on compared amounts or not.
-// Each range's harm is how much larger the loss, jump or gain has become.
+// The figure that's measured is how much larger the loss, jump or gain has become.
 pub fn Comparison.new_or_worse(self, tolerances: Tolerances = Tolerances {}) -> Findings {
   claim every problem: Problem {
     @is_listed_by(result.of(problem), problem, tolerances.of(problem))

@@ -43,9 +43,9 @@ test "a kobo is enough to be worse off, but only on the amounts that are compare
       """,
   )
 
-  expect prices.worse_for(:customer) == [Range { first: 10, last: 12, worst: 10, harm: 0.01 }]
-  expect prices.worse_for(:company) == [Range { first: 20, last: 20, worst: 20, harm: 0.99 }]
-  expect prices.worse_for(:agent) == [Range { first: 10, last: 20, worst: 10, harm: 0.01 }]
+  expect prices.worse_for(:customer) == [Range { first: 10, last: 12, worst: 10, peak: 0.01 }]
+  expect prices.worse_for(:company) == [Range { first: 20, last: 20, worst: 20, peak: 0.99 }]
+  expect prices.worse_for(:agent) == [Range { first: 10, last: 20, worst: 10, peak: 0.01 }]
   expect prices.worse_for(:supervisor) == []
 }
 
@@ -55,7 +55,7 @@ test "the worst amount is the one that got worse by most, and not the greatest l
     "limit: 9\nfee: 0\ncommission agent\nup to 3: 51\n4 to 6: 2\n7 to 7: 9\nfrom 8: 8",
   )
 
-  expect prices.new_or_worse().losses(:company) == [Range { first: 1, last: 6, worst: 4, harm: 2 }]
+  expect prices.new_or_worse().losses(:company) == [Range { first: 1, last: 6, worst: 4, peak: 2 }]
 }
 
 test "a jump has to pass the tolerance, but may grow by less than that" {
@@ -64,7 +64,7 @@ test "a jump has to pass the tolerance, but may grow by less than that" {
 
   stepping = "limit: 9\ncommission agent: 0\nfee\nup to 4: 10\nfrom 5: "
   found = comparing("{stepping}{10 + current}", "{stepping}{10 + proposed}").new_or_worse()
-  expect found.jumps.first()?.harm == growth
+  expect found.jumps.first()?.peak == growth
 }
 
 test "the old figure for a split comes from the old minimum and limit" {
@@ -72,8 +72,8 @@ test "the old figure for a split comes from the old minimum and limit" {
   found =
     comparing("minimum: 20\nlimit: 50\n{terms}", "minimum: 10\nlimit: 60\n{terms}").new_or_worse()
   expect found.agent_splits.ranges == [
-    Range { first: 20, last: 39, worst: 20, harm: 2 },
-    Range { first: 51, last: 60, worst: 51, harm: 2 },
+    Range { first: 20, last: 39, worst: 20, peak: 2 },
+    Range { first: 51, last: 60, worst: 51, peak: 2 },
   ]
 
   // Under the old prices, ₦1 + the rest earned as much extra as any split does now.

@@ -23,7 +23,7 @@ pub fn worse_off(prices: Comparison, shows_all: Bool) -> Text {
   var text = ""
   for who in Stakeholder.all {
     text += section("Worse for the {who.name}", prices.worse_for(who), shows_all, range => {
-      "at {show_amount(range.worst)} by {show(range.harm)}\n"
+      "at {show_amount(range.worst)} by {show(range.peak)}\n"
         + "    old: {equation(prices.current.price(range.worst))}\n"
         + "    new: {equation(prices.proposed.price(range.worst))}"
     })
@@ -43,7 +43,7 @@ pub fn new_or_worse(
   for listed in report.warnings(found, tolerances) {
     text += section("{listed.title} (new or worse)", listed.ranges, shows_all, range => {
       now = size_now(proposed, found, listed.problem, range.worst)
-      was = now - range.harm
+      was = now - range.peak
       report.example(proposed, found, listed.problem, range.worst, size: now)
         + "\n    was {show(was)}, now {show(now)}"
     })

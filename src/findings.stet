@@ -7,6 +7,7 @@ import ./schedule { Party }
 // Where a split gains, and what it takes to show an example.
 pub data Splits { ranges: List<Range>, parts: BestParts }
 
+// The ranges that have each problem, which are ranked by their peaks.
 pub data Findings {
   company_losses: List<Range>,
   agent_losses: List<Range>,

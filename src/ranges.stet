@@ -1,13 +1,14 @@
 // Groups the amounts that have a problem into unbroken ranges.
 import ./money { Money }
 
-// `worst` is the lowest amount at which the harm is greatest, and `harm` is what it comes to there.
-pub data Range { first: Int, last: Int, worst: Int, harm: Money }
+// A run of amounts where some figure is too high. Whoever calls `find` chooses the figure. `peak`
+// is its highest value in the range, and `worst` is the lowest amount that has that value.
+pub data Range { first: Int, last: Int, worst: Int, peak: Money }
 
-// Whether `worst` and `harm` are right, if `kobo_at` gives the harm at each amount.
+// Whether `worst` and `peak` are right, if `kobo_at` gives the figure at each amount.
 pub spec fn Range.shows_worst(self, kobo_at: fn(Int) -> Int) -> Bool {
-  @first <= @worst <= @last and kobo_at(@worst) == @harm.units and every amount in @first..=@last {
-    if amount < @worst { kobo_at(amount) < @harm.units } else { kobo_at(amount) <= @harm.units }
+  @first <= @worst <= @last and kobo_at(@worst) == @peak.units and every amount in @first..=@last {
+    if amount < @worst { kobo_at(amount) < @peak.units } else { kobo_at(amount) <= @peak.units }
   }
 }
 
@@ -21,48 +22,50 @@ pub spec fn are_apart(ranges: [Range]) -> Bool {
     and every i in 0..ranges.size, j in 0..i { ranges[j].last + 1 < ranges[i].first }
 }
 
-// Returns the ranges of `first..=last` in which the harm is more than `tolerance`.
+// Returns the ranges of `first..=last` in which the figure is more than `tolerance`.
 pub fn find(
   first: Int,
   last: Int,
   tolerance: Money,
-  harm_at: pure fn(Int) -> Money,
+  figure_at: pure fn(Int) -> Money,
 ) -> List<Range> {
-  // The harm was worked out at every amount, so callers' proofs can use the claims of `harm_at`.
-  claim every amount in first..=last { measure(harm_at, amount) returns _ }
+  // The figure was worked out at every amount, so callers' proofs can use the claims of
+  // `figure_at`.
+  claim every amount in first..=last { measure(figure_at, amount) returns _ }
   claim every amount in first..=last {
-    if harm_at(amount) > tolerance { is_reported(result, amount) }
+    if figure_at(amount) > tolerance { is_reported(result, amount) }
   }
 
   claim every range in result {
-    first <= range.first <= range.worst <= range.last <= last and range.harm == harm_at(range.worst)
+    first <= range.first <= range.worst <= range.last <= last
+      and range.peak == figure_at(range.worst)
   }
 
   claim every range in result, amount in range.first..=range.last {
-    tolerance < harm_at(amount) <= range.harm
+    tolerance < figure_at(amount) <= range.peak
   }
 
-  claim every range in result, amount in range.first..range.worst { harm_at(amount) < range.harm }
+  claim every range in result, amount in range.first..range.worst { figure_at(amount) < range.peak }
   claim are_apart(result)
 
   // No range could be made longer.
   claim every range in result {
-    (range.first == first or harm_at(range.first - 1) <= tolerance)
-      and (range.last == last or harm_at(range.last + 1) <= tolerance)
+    (range.first == first or figure_at(range.first - 1) <= tolerance)
+      and (range.last == last or figure_at(range.last + 1) <= tolerance)
   }
 
   var found = List<Range>()
   for amount in first..last + 1 {
-    harm = measure(harm_at, amount)
-    if harm <= tolerance { continue }
+    figure = measure(figure_at, amount)
+    if figure <= tolerance { continue }
     if edit found.last() is some(open) and open.last == amount - 1 {
       open.last = amount
-      if harm > open.harm {
+      if figure > open.peak {
         open.worst = amount
-        open.harm = harm
+        open.peak = figure
       }
     } else {
-      found.push(Range { first: amount, last: amount, worst: amount, harm })
+      found.push(Range { first: amount, last: amount, worst: amount, peak: figure })
     }
   }
 
@@ -70,7 +73,7 @@ pub fn find(
 }
 
 // A claim can say that a named function returns, but can't say that of a callback.
-fn measure(harm_at: pure fn(Int) -> Money, amount: Int) -> Money { harm_at(amount) }
+fn measure(figure_at: pure fn(Int) -> Money, amount: Int) -> Money { figure_at(amount) }
 
 pub fn count_amounts(ranges: [Range]) -> Int {
   // No amount is counted twice or missed.
@@ -101,14 +104,14 @@ proof fn sizes_add_up(ranges: [Range], start: Int, end: Int) {
   }
 }
 
-// Returns the `count` ranges that do the most harm, in the order of their amounts.
+// Returns the `count` ranges whose peaks are highest, in the order of their amounts.
 pub fn worst_few(ranges: [Range], count: Size) -> List<Range> {
   claim result.size == min(count, ranges.size)
   claim every range in result { result.count_of(range) <= ranges.count_of(range) }
   claim every i in 0..result.size, j in 0..i { result[j].first <= result[i].first }
 
   // Nothing that's left out is worse than anything that's kept.
-  claim every range in ranges, kept in result { result.has(range) or range.harm <= kept.harm }
+  claim every range in ranges, kept in result { result.has(range) or range.peak <= kept.peak }
 
-  ranges.sorted_by(range => -range.harm).first_items(count).sorted_by(range => range.first)
+  ranges.sorted_by(range => -range.peak).first_items(count).sorted_by(range => range.first)
 }

@@ -1,5 +1,5 @@
-fn ranges_of(harms: [Money], tolerance: Money) -> List<Range> {
-  find(10, 9 + harms.size, tolerance, amount => harms[amount - 10])
+fn ranges_of(figures: [Money], tolerance: Money) -> List<Range> {
+  find(10, 9 + figures.size, tolerance, amount => figures[amount - 10])
 }
 
 expect ranges_of([], 0) == []
@@ -7,8 +7,8 @@ expect ranges_of([0, -1, 0], 0) == []
 
 test "neighbors are joined, and the lowest of the worst amounts is the example" {
   expect ranges_of([2, 5, 5, 3, 1, 1.01], 1) == [
-    Range { first: 10, last: 13, worst: 11, harm: 5 },
-    Range { first: 15, last: 15, worst: 15, harm: 1.01 },
+    Range { first: 10, last: 13, worst: 11, peak: 5 },
+    Range { first: 15, last: 15, worst: 15, peak: 1.01 },
   ]
 }
 

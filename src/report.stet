@@ -31,7 +31,7 @@ pub fn examination(
   var text = "Examined every whole-naira amount from {show_range(prices.minimum, prices.limit)}.\n"
   for listed in warnings(found, tolerances) {
     text += section(listed.title, listed.ranges, shows_all, range => {
-      example(prices, found, listed.problem, range.worst, size: range.harm)
+      example(prices, found, listed.problem, range.worst, size: range.peak)
     })
   }
 
