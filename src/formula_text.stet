@@ -1,11 +1,7 @@
 // Reads a formula as staff write it, as in `10 + 1.5% of amount, round up to 5, min 50, cap 500`.
 import ./formula { Base, Formula, Rounding, Step }
+import ./mistakes { mistake }
 import ./money { Price }
-
-// Something wrong in what staff wrote, in words for them.
-pub data Mistake { message: Text }
-
-pub fn mistake(message: Str) -> never { fail Mistake { message } }
 
 // `text` has single spaces between its words. `bases` are the figures that it may refer to.
 pub fn read(text: Str, bases: [Base]) -> Formula {

@@ -4,8 +4,8 @@ import system
 import ./audit
 import ./comparison { Comparison }
 import ./comparison_report
-import ./formula_text { Mistake, mistake }
 import ./meaning
+import ./mistakes { Mistake, mistake }
 import ./money { Amount, Price }
 import ./problems { Tolerances }
 import ./report

@@ -1,7 +1,9 @@
 // Reads a schedule file, whose format README.md describes.
 import unicode
 import ./formula { Base }
-import ./formula_text { Mistake, mistake }
+import ./formula_text
+import ./line_text { read_amount }
+import ./mistakes { Mistake, mistake }
 import ./money { Amount, show_amount }
 import ./schedule { Charge, Kind, Party, Schedule }
 import ./tariff { Band, Tariff }
@@ -69,46 +71,8 @@ pub fn read(text: Str) -> Schedule fails Mistake {
   draft.finish()
 }
 
-// Editors differ on whether these end a line, so it's unclear where a comment before one ends.
-fn is_unusual_break(character: Char) -> Bool {
-  character is '\r' | '\u{b}' | '\u{c}' | '\u{85}' | '\u{2028}' | '\u{2029}'
-}
-
-// Returns what a line says, without its comment, and with single spaces between its words.
-pub fn read_line(text: Str) -> Text {
-  if unicode.trim(text).chars.any(is_unusual_break) {
-    mistake("this holds an unusual line break: save the file with LF or CR LF line endings")
-  }
-
-  (content, comment) = text.cut('#')
-  if comment is some(remark) { check_comment(content, remark) }
-  content.words().list().join(" ")
-}
-
-// Refuses a # that may be part of a name or stand for ₦, since all that follows it would be lost.
-fn check_comment(content: Str, remark: Str) {
-  if has_open_quote(content) {
-    mistake(
-      `a "#" can't follow a quote that isn't closed: `
-        + "leave it out of the name, or close the quote before the comment"
-    )
-  }
-
-  if remark.chars.first() is some(next) and unicode.is_digit(next) {
-    mistake(
-      `a "#" can't come just before a digit: write ₦ for naira, `
-        + "leave it out of a name, or put a space after it to begin a comment"
-    )
-  }
-}
-
-// Editors often curl a quote the wrong way, so any curly one closes any other.
-fn has_open_quote(text: Str) -> Bool {
-  text.count(`"`) % 2 == 1 or (text.count("“") + text.count("”") + text.count("„")) % 2 == 1
-}
-
 fn Draft.add_line(edit self, text: Str, line: Int) {
-  content = read_line(text)
+  content = line_text.read(text)
   if content.is_empty() { return }
   (label, after) = content.cut(':')
   value = (after else "").trim()
@@ -135,11 +99,6 @@ fn set_once(edit setting: Amount?, name: Str, value: Str) {
   if setting is not none { mistake("the {name} is given twice") }
   if value.is_empty() { mistake("expected an amount, as in \"{name}: 5,000\"") }
   setting = read_amount(value)
-}
-
-pub fn read_amount(text: Str) -> Amount {
-  money.read_amount(text)
-    else mistake("\"{text}\" isn't a whole number of naira from 1 to 1,000,000,000")
 }
 
 fn read_heading(label: Str) -> Heading {

@@ -228,13 +228,6 @@ test "a number in a name needs quotes, whatever sign is before it" (number: Amou
   }
 }
 
-test "a comment may hold anything, and changes nothing" (remark: Text) {
-  line = each("", "fee: 5", `cost "POS 2" paid by agent`, "cost “cash”: 5", `cost "a" "b"`)
-  comment = "#{each(" ", "#", "x", "₦", `"`)}{remark}"
-  if comment.chars.any(is_unusual_break) { return }
-  expect read_line("{line}{each("", "  ")}{comment}") == line
-}
-
 // All that a schedule's figures can set, or none if it's refused.
 fn terms_of(text: Str) -> (Int, Int, Tariff, List<Tariff>)? {
   parsed = read(text) catch _ { return none }

@@ -1,7 +1,7 @@
 // Reads a file of real withdrawals, which has an amount on each line.
-import ./formula_text { Mistake, mistake }
+import ./line_text
+import ./mistakes { Mistake, mistake }
 import ./money { Amount }
-import ./schedule_text
 
 // Fails with the first bad line. It takes bytes, so that a line that isn't UTF-8 has a number too.
 pub fn read(contents: [u8]) -> List<Amount> fails Mistake {
@@ -16,6 +16,6 @@ pub fn read(contents: [u8]) -> List<Amount> fails Mistake {
 
 // Returns none for a blank line or a comment.
 fn read_line(line: [u8]) -> Amount? {
-  content = schedule_text.read_line(line.utf8() else mistake("this isn't UTF-8 text"))
-  if content.is_empty() { none } else { schedule_text.read_amount(content) }
+  content = line_text.read(line.utf8() else mistake("this isn't UTF-8 text"))
+  if content.is_empty() { none } else { line_text.read_amount(content) }
 }
