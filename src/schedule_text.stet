@@ -1,19 +1,18 @@
 // Reads a schedule file, whose format README.md describes.
-import unicode
 import ./formula { Base }
 import ./formula_text
 import ./line_text { read_amount }
 import ./mistakes { Mistake, mistake }
 import ./money { Amount, show_amount }
+import ./names { Name }
 import ./schedule { Charge, Kind, Party, Schedule }
 import ./tariff { Band, Tariff }
 
-// `kind` is none for the fee itself.
-type Heading { kind: Kind?, title: Text, payer: Party = :company }
+// `kind` is none for the fee itself. Only a tax or a cost can have a name.
+type Heading { kind: Kind?, name: Name = names.absent(), payer: Party = :company }
   claim if @kind is some(kind) { schedule.may_pay(kind, @payer) }
 
-// `key` is the same for all the ways to type the heading's name.
-type Section { heading: Heading, key: Text, line: Int, bands: List<Band> = [] }
+type Section { heading: Heading, line: Int, bands: List<Band> = [] }
   claim every band in @bands { @heading.allows(band.formula.base) }
 
 type Draft { minimum: Amount? = none, limit: Amount? = none, sections: List<Section> = [] }
@@ -28,37 +27,15 @@ fn Heading.allows(self, base: Base) -> Bool {
   if @kind is some(kind) { schedule.can_use(kind, base) } else { base is :amount }
 }
 
-// Only a tax or a cost can have a name, which follows its keyword.
-fn Heading.name(self) -> Str {
-  if @kind is some(:tax | :cost) { unicode.trim(@title.cut(' ').1 else "") } else { "" }
-}
-
-// Names that differ only in case, fillers or how an accent was typed have the same key.
-fn key_of(name: Str) -> Text {
-  var kept = ""
-  for character in name.chars {
-    if not is_filler(character) { kept.push_char(character) }
+// The heading as reports and messages show it, without its payer.
+fn Heading.title(self) -> Text {
+  match @kind {
+    none => "fee"
+    some(:tax) => @name.after("tax")
+    some(:cost) => @name.after("cost")
+    some(:agent_commission) => "commission agent"
+    some(:supervisor_commission) => "commission supervisor"
   }
-
-  unicode.name_key(kept)
-}
-
-// Whether this is a space, punctuation or invisible.
-fn is_filler(character: Char) -> Bool {
-  category = unicode.category(character)
-  character.is_space()
-    or category.label.starts_with("P")
-    or category is :control | :format
-    or unicode.is_default_ignorable(character)
-    // Unicode counts these as symbols, but two are typed as quotes, and the last is blank.
-    or character is '`' | '´' | '\u{2800}'
-}
-
-// Taxes and costs share their names, but there may be one heading of each kind that has none.
-fn Section.repeats(self, other: Section) -> Bool {
-  @key == other.key
-    and (@heading.kind == other.heading.kind
-      or not (@heading.name().is_empty() or other.heading.name().is_empty()))
 }
 
 // Fails with the first mistake.
@@ -103,71 +80,42 @@ fn set_once(edit setting: Amount?, name: Str, value: Str) {
 
 fn read_heading(label: Str) -> Heading {
   (written, paid_by) = label.cut_text(" paid by ")
-  kind: Kind? = match written.words().list() {
-    ["fee"] => none
-    ["tax", ..] => :tax
-    ["cost", ..] => :cost
-    ["commission", "agent"] => :agent_commission
-    ["commission", "supervisor"] => :supervisor_commission
+  heading = match written.cut(' ') {
+    ("fee", none) => Heading { kind: none }
+    ("tax", name) => Heading { kind: :tax, name: names.read(name) }
+    ("cost", name) => Heading { kind: :cost, name: names.read(name) }
+    ("commission", some("agent")) => Heading { kind: :agent_commission }
+    ("commission", some("supervisor")) => Heading { kind: :supervisor_commission }
     else => mistake(
       "\"{label}\" isn't one of: minimum, limit, fee, tax NAME, cost NAME, commission agent, "
         + "commission supervisor, up to N, N to N, from N"
     )
   }
 
-  title = read_title(written)
-  if mentions_payer(title) {
-    mistake(`write the payer just as in "cost cash handling paid by agent"`)
-  }
-
-  // However a payer is worded, the company isn't assumed to pay where another party is named.
-  if paid_by is none and kind is some(:tax | :cost) and mentions_other_party(title) {
+  if paid_by is some(party) { return heading.with_payer(party) }
+  if heading.name.needs_payer() {
     mistake(`the name mentions an agent or a supervisor, so add "paid by" and who pays`)
   }
 
-  name = paid_by else return Heading { kind, title }
-  payer = Party.from_name(name) else mistake("\"{name}\" isn't company, agent or supervisor")
-  if kind is some(known) and schedule.may_pay(known, payer) {
-    return Heading { kind, title, payer }
-  }
-
-  mistake("{title} can't be paid by the {name}")
+  heading
 }
 
-// A band or a cap would be ignored if it passed for part of a name, so digits need quotes there.
-fn read_title(written: Str) -> Text {
-  if written.split('"').list() is [keyword, name, ""] and keyword is "tax " | "cost " {
-    return keyword + name
-  }
-
-  if written.bytes.any(byte => byte.is_digit()) {
-    mistake(
-      "bands and figures go after the colon or on the lines below. "
-        + `If a name has a digit, put it in quotes, as in cost "3G data"`
-    )
-  }
-
-  written
-}
-
-// A miswritten "paid by" would pass for part of a name, even if what follows it is no known party.
-fn mentions_payer(title: Str) -> Bool {
-  letters = title.lower_ascii().bytes.map(byte => if byte.is_letter() { byte } else { ' ' })
-  words = letters.words().list()
-  any at in 1..words.size { words[at - 1] == "paid" and words[at] == "by" }
-}
-
-fn mentions_other_party(title: Str) -> Bool {
-  Party.all.any(party => party is not :company and title.lower_ascii().contains(party.name))
+fn Heading.with_payer(self, party: Str) -> Heading {
+  payer = Party.from_name(party) else mistake("\"{party}\" isn't company, agent or supervisor")
+  if @kind is some(kind) and schedule.may_pay(kind, payer) { return Heading { ..self, payer } }
+  mistake("{@title()} can't be paid by the {party}")
 }
 
 fn Draft.add_section(edit self, heading: Heading, line: Int) {
-  section = Section { heading, key: key_of(heading.name()), line }
-  if @sections.first_where(other => section.repeats(other)) is some(earlier) {
-    mistake("{heading.title} is already on line {earlier.line}")
+  if @sections.first_where(section => heading.repeats(section.heading)) is some(earlier) {
+    mistake("{heading.title()} is already on line {earlier.line}")
   }
 
-  @sections.push(section)
+  @sections.push(Section { heading, line })
+}
+
+fn Heading.repeats(self, other: Heading) -> Bool {
+  @name.clashes_with(other.name, is_same_kind: @kind == other.kind)
 }
 
 fn Draft.add_band(edit self, first: Amount, last: Amount, text: Str, line: Int) {
@@ -192,11 +140,12 @@ fn Draft.finish(self) -> Schedule {
 
   var fee: Tariff? = none, charges = List<Charge>()
   for section in @sections {
-    Heading { kind, title, payer } = section.heading
+    heading = section.heading
     checked = section.tariff(minimum, limit)
-    match kind {
+    match heading.kind {
       none => fee = checked
-      some(known) => charges.push(Charge { kind: known, title, payer, tariff: checked })
+      some(kind) =>
+        charges.push(Charge { kind, title: heading.title(), payer: heading.payer, tariff: checked })
     }
   }
 
@@ -208,7 +157,7 @@ fn Draft.finish(self) -> Schedule {
 }
 
 fn Section.tariff(self, minimum: Amount, limit: Amount) -> Tariff {
-  title = @heading.title
+  title = @heading.title()
   Tariff(@bands, minimum, limit) catch flaw {
     mistake(match flaw {
       :overlap(amount, one, other) => "lines {min(one, other)} and {max(one, other)}: "
