@@ -3,7 +3,7 @@ import ./meaning { kobo_gained, size_of }
 import ./money { Money, Price }
 import ./problems { Splitter }
 import ./ranges { Range }
-import ./schedule { Breakdown, Schedule }
+import ./schedule { Schedule }
 import ./split { Cost }
 
 // One of the two withdrawals in the best split of each amount, less the minimum.
@@ -39,7 +39,8 @@ pub inline fn BestSplits.new(prices: Schedule, splitter: Splitter, last: Int) ->
   claim result.is_for(prices, splitter, last)
 
   count = max(min(last, prices.limit) - prices.minimum + 1, 0)
-  costs = List.filled_by(count, at => Cost(cost_to(splitter, prices.price(prices.minimum + at))))
+  who = splitter.stakeholder
+  costs = List.filled_by(count, at => Cost(-prices.price(prices.minimum + at).stake_of(who)))
   above_minimum = split.cheapest_parts(costs, split.choose_stride(costs))
   BestSplits { costs, parts: BestParts { minimum: prices.minimum, above_minimum } }
 }
@@ -69,13 +70,8 @@ pub fn BestSplits.beyond(self, tolerance: Price) -> List<Range> {
 pub fn gain_of_one_split(prices: Schedule, splitter: Splitter, amount: Int, part: Int) -> Money {
   claim result.units == kobo_gained(prices, splitter, amount, part)
 
-  cost_to(splitter, prices.price(amount))
-    - (cost_to(splitter, prices.price(part)) + cost_to(splitter, prices.price(amount - part)))
-}
-
-fn cost_to(splitter: Splitter, withdrawal: Breakdown) -> Money {
-  match splitter {
-    :customer => withdrawal.fee
-    :agent => -withdrawal.agent
-  }
+  who = splitter.stakeholder
+  prices.price(part).stake_of(who)
+    + prices.price(amount - part).stake_of(who)
+    - prices.price(amount).stake_of(who)
 }

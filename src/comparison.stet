@@ -6,7 +6,7 @@ import ./meaning { size_of }
 import ./money { Amount, Money, Price }
 import ./problems { Problem, Splitter, Tolerances }
 import ./ranges { Range, are_apart, is_reported }
-import ./schedule { Breakdown, Party, Schedule }
+import ./schedule { Party, Schedule, Stakeholder }
 
 // The amounts in `first..=last` are the ones that both schedules cover.
 pub type Comparison {
@@ -68,8 +68,6 @@ pub fn Comparison.unshared(self) -> List<Stretch> {
   [below, above].filter(stretch => stretch.first <= stretch.last)
 }
 
-pub type Stakeholder = customer | company | agent | supervisor
-
 // How much more the customer pays, or how much less anyone else keeps, in kobo.
 spec fn Comparison.worse_by(self, who: Stakeholder, amount: Int) -> Int {
   match who {
@@ -90,17 +88,8 @@ pub fn Comparison.worse_for(self, who: Stakeholder) -> List<Range> {
   claim are_apart(result)
 
   ranges.find(@first, @last, 0, amount => {
-    stake(who, @current.price(amount)) - stake(who, @proposed.price(amount))
+    @current.price(amount).stake_of(who) - @proposed.price(amount).stake_of(who)
   })
-}
-
-fn stake(who: Stakeholder, withdrawal: Breakdown) -> Money {
-  match who {
-    :customer => -withdrawal.fee
-    :company => withdrawal.margin
-    :agent => withdrawal.agent
-    :supervisor => withdrawal.supervisor
-  }
 }
 
 // How much larger a problem has become, in kobo.

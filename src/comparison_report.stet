@@ -1,12 +1,12 @@
 // What `compare` prints, in the order in which it's printed.
 import ./audit
 import ./best_splits
-import ./comparison { Comparison, Stakeholder }
+import ./comparison { Comparison }
 import ./findings { Findings }
 import ./money { Money, show, show_amount, show_range }
 import ./problems { Problem, Tolerances }
 import ./report { equation, equation_of_sums, section }
-import ./schedule { Schedule }
+import ./schedule { Schedule, Stakeholder }
 import ./totals { Sums, Totals }
 
 pub fn coverage(prices: Comparison) -> Text {

@@ -1,9 +1,12 @@
 // The problems that an audit looks for, and how much of each is allowed.
 import ./money { Price }
-import ./schedule { Party }
+import ./schedule { Party, Stakeholder }
 
 // Who would gain by making one withdrawal into two.
-pub type Splitter = customer | agent
+pub table Splitter | stakeholder: Stakeholder {
+  customer         | :customer
+  agent            | :agent
+}
 
 // Each of these has a section in the report.
 pub type Problem = loss(Party) | jump | split(Splitter)

@@ -1,4 +1,5 @@
 // What `explain` and `check` print, and the pieces that `compare` shares with them.
+import arrays
 import unicode
 import ./findings { Findings }
 import ./money { Money, show, show_amount, show_kobo, show_range }
@@ -131,25 +132,19 @@ fn split_example(
 ) -> Text {
   larger = max(part, amount - part)
   smaller = amount - larger
-  first = at_stake(splitter, prices.price(larger))
-  second = at_stake(splitter, prices.price(smaller))
-  whole = at_stake(splitter, prices.price(amount))
-
   words = wording(splitter)
+  [first, second, whole] = arrays.map([larger, smaller, amount], withdrawn => {
+    prices.price(withdrawn).stake_of(splitter.stakeholder) * words.sign
+  })
+
   "{show_amount(amount)} as {show_amount(larger)} + {show_amount(smaller)} "
     + "{words.gain} {show(gain)}\n"
     + "    {words.figures} {show(first)} + {show(second)} = {show(first + second)}, "
     + "against {show(whole)} for one withdrawal"
 }
 
-fn at_stake(splitter: Splitter, withdrawal: Breakdown) -> Money {
-  match splitter {
-    :customer => withdrawal.fee
-    :agent => withdrawal.agent
-  }
-}
-
-data SplitWording { title: Text, gain: Text, figures: Text }
+// `sign` turns a stake into the figure that's shown, since a fee is written without a minus.
+data SplitWording { title: Text, gain: Text, figures: Text, sign: Int }
 
 fn wording(splitter: Splitter) -> SplitWording {
   match splitter {
@@ -157,11 +152,13 @@ fn wording(splitter: Splitter) -> SplitWording {
       title: "Splits that cost the customer less",
       gain: "saves",
       figures: "the fees are",
+      sign: -1,
     }
     :agent => SplitWording {
       title: "Splits that earn the agent more",
       gain: "earns an extra",
       figures: "the agent keeps",
+      sign: 1,
     }
   }
 }

@@ -7,6 +7,14 @@ part proofs/schedule
 
 pub type Party = company | agent | supervisor
 
+// The customer, who pays the fee, and the parties who share it.
+pub table Stakeholder | party: Party? {
+  customer            | none
+  company             | :company
+  agent               | :agent
+  supervisor          | :supervisor
+}
+
 // Charges are worked out in this order, so that each one's base is complete before it's used.
 pub type Kind = tax | cost | agent_commission | supervisor_commission
 
@@ -83,6 +91,11 @@ pub fn Breakdown.kept_by(self, party: Party) -> Money {
     :agent => @agent
     :supervisor => @supervisor
   }
+}
+
+// How much better off the withdrawal leaves someone, so the customer's is the fee with a minus.
+pub fn Breakdown.stake_of(self, who: Stakeholder) -> Money {
+  if who.party is some(party) { @kept_by(party) } else { -@fee }
 }
 
 fn Breakdown.pay(edit self, kind: Kind, payer: Party, sum: Money) {
