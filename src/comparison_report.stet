@@ -5,9 +5,9 @@ import ./comparison { Comparison }
 import ./findings { Findings }
 import ./money { Money, show, show_amount, show_range }
 import ./problems { Problem, Tolerances }
-import ./report { equation, equation_of_sums, section }
+import ./report { section, show_breakdown, show_equation }
 import ./schedule { Schedule, Stakeholder }
-import ./totals { Sums, Totals }
+import ./totals { Equation, Totals }
 
 pub fn coverage(prices: Comparison) -> Text {
   var text = "Compared every whole-naira amount from {show_range(prices.first, prices.last)}.\n"
@@ -24,8 +24,8 @@ pub fn worse_off(prices: Comparison, shows_all: Bool) -> Text {
   for who in Stakeholder.all {
     text += section("Worse for the {who.name}", prices.worse_for(who), shows_all, range => {
       "at {show_amount(range.worst)} by {show(range.peak)}\n"
-        + "    old: {equation(prices.current.price(range.worst))}\n"
-        + "    new: {equation(prices.proposed.price(range.worst))}"
+        + "    old: {show_breakdown(prices.current.price(range.worst))}\n"
+        + "    new: {show_breakdown(prices.proposed.price(range.worst))}"
     })
   }
 
@@ -65,7 +65,7 @@ fn size_now(proposed: Schedule, found: Findings, problem: Problem, amount: Int) 
 
 pub fn withdrawal_totals(found: Totals) -> Text {
   var text = "\nTotals for {found.counted.with_noun("withdrawal")}\n"
-    + old_new_and_change(found.current.sums, found.proposed.sums)
+    + old_new_and_change(found.current.total, found.proposed.total)
     + "  At a loss for the company: was {found.current.at_a_loss.with_commas()}, "
     + "now {found.proposed.at_a_loss.with_commas()}\n"
 
@@ -79,13 +79,13 @@ pub fn withdrawal_totals(found: Totals) -> Text {
 pub fn averages(found: Totals) -> Text {
   if found.counted == 0 { return "\nAverage per withdrawal: none\n" }
 
-  was = found.current.sums.average(found.counted)
-  now = found.proposed.sums.average(found.counted)
+  was = found.current.total.average(found.counted)
+  now = found.proposed.total.average(found.counted)
   "\nAverage per withdrawal\n" + old_new_and_change(was, now)
 }
 
-fn old_new_and_change(was: Sums, now: Sums) -> Text {
-  "  old: {equation_of_sums(was)}\n"
-    + "  new: {equation_of_sums(now)}\n"
-    + "  change: {equation_of_sums(was.change_to(now))}\n"
+fn old_new_and_change(was: Equation, now: Equation) -> Text {
+  "  old: {show_equation(was)}\n"
+    + "  new: {show_equation(now)}\n"
+    + "  change: {show_equation(was.change_to(now))}\n"
 }

@@ -21,9 +21,10 @@ type Command =
   | compare(old: cli.File, new: cli.File, Check, Compare)  // show what new prices make worse
 
 data Check {
-  all: Bool,                               // list every range, and not just the worst few
-  jump: Sum = Sum(problems.default_jump),  // report a change of more than this for one more naira
-  gain: Sum = Sum(0),                      // report a split that gains more than this
+  all: Bool,  // list every range, and not just the worst few
+  // report a change of more than this for one more naira
+  jump: PriceOption = PriceOption(problems.default_jump),
+  gain: PriceOption = PriceOption(0),  // report a split that gains more than this
 }
 
 data Compare {
@@ -32,17 +33,17 @@ data Compare {
 } where not average or withdrawals is not none, "--average needs --withdrawals FILE"
 
 // A sum on the command line, which is written as in a schedule.
-data Sum { price: Price }
+data PriceOption { price: Price }
 
-fn Sum.new(price: Price) -> Sum { Sum { price } }
+fn PriceOption.new(price: Price) -> PriceOption { PriceOption { price } }
 
-Sum is Shown {
+PriceOption is Shown {
   fn text(self) -> Text { money.show(@price) }
 }
 
-Sum is FromText {
+PriceOption is FromText {
   misfit = "must be a sum from 0 to 1,000,000,000 naira, such as 50 or 1,250.75"
-  fn read(text: Str) -> Sum? { Sum(try money.read_price(text)) }
+  fn read(text: Str) -> PriceOption? { PriceOption(try money.read_price(text)) }
 }
 
 Command is cli.Cli

@@ -6,7 +6,7 @@ import ./money { Money, show, show_amount, show_kobo, show_range }
 import ./problems { Problem, Splitter, Tolerances }
 import ./ranges { Range }
 import ./schedule { Breakdown, Party, Schedule }
-import ./totals { Sums }
+import ./totals { Equation }
 
 const ranges_in_brief = 5
 
@@ -20,7 +20,7 @@ pub fn explanation(prices: Schedule, amount: Int) -> Text {
   rows.insert(0, ["  fee", show(parts.fee), "paid by the customer"])
   "Withdrawing {show_amount(amount)}\n"
     + unicode.format_table(rows, [:left, :right])
-    + "  {equation(parts)}\n"
+    + "  {show_breakdown(parts)}\n"
 }
 
 pub fn examination(
@@ -58,12 +58,12 @@ pub fn section(title: Str, found: [Range], shows_all: Bool, describe: fn(Range) 
   text
 }
 
-pub fn equation(parts: Breakdown) -> Text { equation_of_sums(Sums.of(parts)) }
+pub fn show_breakdown(parts: Breakdown) -> Text { show_equation(Equation.of(parts)) }
 
-pub fn equation_of_sums(sums: Sums) -> Text {
-  "fee {show_kobo(sums.fee)} = tax {show_kobo(sums.tax)} + costs {show_kobo(sums.costs)}"
-    + " + agent {show_kobo(sums.agent)} + supervisor {show_kobo(sums.supervisor)}"
-    + " + margin {show_kobo(sums.margin)}"
+pub fn show_equation(equation: Equation) -> Text {
+  "fee {show_kobo(equation.fee)} = tax {show_kobo(equation.tax)} + costs {show_kobo(equation.costs)}"
+    + " + agent {show_kobo(equation.agent)} + supervisor {show_kobo(equation.supervisor)}"
+    + " + margin {show_kobo(equation.margin)}"
 }
 
 // All the ranges that have one problem.
@@ -107,7 +107,7 @@ pub fn example(
 
 fn loss_example(prices: Schedule, party: Party, amount: Int, loss: Money) -> Text {
   "at {show_amount(amount)} the {party.name} loses {show(loss)}\n"
-    + "    {equation(prices.price(amount))}"
+    + "    {show_breakdown(prices.price(amount))}"
 }
 
 fn jump_example(prices: Schedule, amount: Int) -> Text {

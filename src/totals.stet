@@ -4,7 +4,7 @@ import ./money { Amount }
 import ./schedule { Breakdown, Schedule }
 
 // Fees and their parts, in kobo. Enough withdrawals would add up to more than a Money can hold.
-pub type Sums {
+pub type Equation {
   pub readonly fee: i128 = 0,
   pub readonly tax: i128 = 0,
   pub readonly costs: i128 = 0,
@@ -14,7 +14,7 @@ pub type Sums {
 }
   claim @fee == @tax + @costs + @agent + @supervisor + @margin
 
-pub fn Sums.of(withdrawal: Breakdown) -> Sums {
+pub fn Equation.of(withdrawal: Breakdown) -> Equation {
   claim result.fee == withdrawal.fee.units
     and result.tax == withdrawal.tax.units
     and result.costs == withdrawal.costs.units
@@ -22,12 +22,12 @@ pub fn Sums.of(withdrawal: Breakdown) -> Sums {
     and result.supervisor == withdrawal.supervisor.units
     and result.margin == withdrawal.margin.units
 
-  var sums = Sums {}
-  sums.add(withdrawal)
-  sums
+  var equation = Equation {}
+  equation.add(withdrawal)
+  equation
 }
 
-fn Sums.add(edit self, withdrawal: Breakdown) {
+fn Equation.add(edit self, withdrawal: Breakdown) {
   @fee += withdrawal.fee.units
   @tax += withdrawal.tax.units
   @costs += withdrawal.costs.units
@@ -36,7 +36,7 @@ fn Sums.add(edit self, withdrawal: Breakdown) {
   @margin += withdrawal.margin.units
 }
 
-pub fn Sums.change_to(self, now: Sums) -> Sums {
+pub fn Equation.change_to(self, now: Equation) -> Equation {
   claim @fee + result.fee == now.fee
     and @tax + result.tax == now.tax
     and @costs + result.costs == now.costs
@@ -44,7 +44,7 @@ pub fn Sums.change_to(self, now: Sums) -> Sums {
     and @supervisor + result.supervisor == now.supervisor
     and @margin + result.margin == now.margin
 
-  Sums {
+  Equation {
     fee: now.fee - @fee,
     tax: now.tax - @tax,
     costs: now.costs - @costs,
@@ -125,7 +125,7 @@ spec fn Quotient.has_moved_from(self, was: Quotient, direction: Int, count: Int)
 
 // The average of `count` withdrawals. Each figure is the nearest kobo, unless the parts would then
 // miss the fee. In that case, the parts that were closest to rounding the other way do so.
-pub fn Sums.average(self, count: Int) -> Sums {
+pub fn Equation.average(self, count: Int) -> Equation {
   require count >= 1
   claim result.fee == nearest(@fee, count)
 
@@ -160,7 +160,7 @@ pub fn Sums.average(self, count: Int) -> Sums {
   ]
 
   [margin, supervisor, agent, costs, tax] = balanced(parts, fee, count)
-  Sums {
+  Equation {
     fee: fee.kobo,
     tax: tax.kobo,
     costs: costs.kobo,
@@ -171,33 +171,33 @@ pub fn Sums.average(self, count: Int) -> Sums {
 }
 
 // Some withdrawals under one schedule. `at_a_loss` counts those on which the company loses money.
-pub data Total { sums: Sums, at_a_loss: Int }
+pub data Tally { total: Equation, at_a_loss: Int }
 
 // Whether each of `amounts` is counted once, and is priced and rounded alone.
-spec fn Total.is_of(self, prices: Schedule, amounts: [Amount]) -> Bool {
-  @sums.fee == amounts.sum(amount => prices.fee_on(amount))
-    and @sums.tax == amounts.sum(amount => prices.charged_on(amount, :tax))
-    and @sums.costs == amounts.sum(amount => prices.charged_on(amount, :cost))
-    and @sums.agent == amounts.sum(amount => prices.kept_on(amount, :agent))
-    and @sums.supervisor == amounts.sum(amount => prices.kept_on(amount, :supervisor))
-    and @sums.margin == amounts.sum(amount => prices.kept_on(amount, :company))
+spec fn Tally.is_of(self, prices: Schedule, amounts: [Amount]) -> Bool {
+  @total.fee == amounts.sum(amount => prices.fee_on(amount))
+    and @total.tax == amounts.sum(amount => prices.charged_on(amount, :tax))
+    and @total.costs == amounts.sum(amount => prices.charged_on(amount, :cost))
+    and @total.agent == amounts.sum(amount => prices.kept_on(amount, :agent))
+    and @total.supervisor == amounts.sum(amount => prices.kept_on(amount, :supervisor))
+    and @total.margin == amounts.sum(amount => prices.kept_on(amount, :company))
     and @at_a_loss == amounts.count(amount => prices.kept_on(amount, :company) < 0)
 }
 
-fn total_under(prices: Schedule, amounts: [Amount]) -> Total {
+fn tally_under(prices: Schedule, amounts: [Amount]) -> Tally {
   claim result.is_of(prices, amounts)
 
-  var sums = Sums {}, at_a_loss = 0
+  var total = Equation {}, at_a_loss = 0
   for amount in amounts {
     withdrawal = prices.price(amount)
-    sums.add(withdrawal)
+    total.add(withdrawal)
     if withdrawal.margin < 0 { at_a_loss += 1 }
   }
 
-  Total { sums, at_a_loss }
+  Tally { total, at_a_loss }
 }
 
-pub data Totals { counted: Int, left_out: Int, current: Total, proposed: Total }
+pub data Totals { counted: Int, left_out: Int, current: Tally, proposed: Tally }
 
 // A withdrawal is left out of both totals unless both schedules cover it.
 pub fn add_up(prices: Comparison, amounts: [Amount]) -> Totals {
@@ -214,7 +214,7 @@ pub fn add_up(prices: Comparison, amounts: [Amount]) -> Totals {
   Totals {
     counted: compared.size,
     left_out: amounts.size - compared.size,
-    current: total_under(prices.current, compared),
-    proposed: total_under(prices.proposed, compared),
+    current: tally_under(prices.current, compared),
+    proposed: tally_under(prices.proposed, compared),
   }
 }
