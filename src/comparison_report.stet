@@ -1,13 +1,15 @@
 // What `compare` prints, in the order in which it's printed.
 import ./audit
+import ./averages { average }
 import ./best_splits
 import ./comparison { Comparison }
+import ./equation { Equation }
 import ./findings { Findings }
 import ./money { Money, show, show_amount, show_range }
 import ./problems { Problem, Tolerances }
 import ./report { section, show_breakdown, show_equation }
 import ./schedule { Schedule, Stakeholder }
-import ./totals { Equation, Totals }
+import ./totals { Totals }
 
 pub fn coverage(prices: Comparison) -> Text {
   var text = "Compared every whole-naira amount from {show_range(prices.first, prices.last)}.\n"
@@ -76,11 +78,11 @@ pub fn withdrawal_totals(found: Totals) -> Text {
   text
 }
 
-pub fn averages(found: Totals) -> Text {
+pub fn withdrawal_averages(found: Totals) -> Text {
   if found.counted == 0 { return "\nAverage per withdrawal: none\n" }
 
-  was = found.current.total.average(found.counted)
-  now = found.proposed.total.average(found.counted)
+  was = average(found.current.total, found.counted)
+  now = average(found.proposed.total, found.counted)
   "\nAverage per withdrawal\n" + old_new_and_change(was, now)
 }
 

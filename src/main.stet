@@ -116,7 +116,7 @@ fn compare(
   if amounts is some(listed) {
     added_up = totals.add_up(prices, listed)
     output += comparison_report.withdrawal_totals(added_up)
-    if shows_average { output += comparison_report.averages(added_up) }
+    if shows_average { output += comparison_report.withdrawal_averages(added_up) }
   }
 
   Outcome { output, exit_code: if found.is_empty() { 0 } else { exit_warned } }

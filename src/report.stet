@@ -1,12 +1,12 @@
 // What `explain` and `check` print, and the pieces that `compare` shares with them.
 import arrays
 import unicode
+import ./equation { Equation }
 import ./findings { Findings }
 import ./money { Money, show, show_amount, show_kobo, show_range }
 import ./problems { Problem, Splitter, Tolerances }
 import ./ranges { Range }
 import ./schedule { Breakdown, Party, Schedule }
-import ./totals { Equation }
 
 const ranges_in_brief = 5
 
@@ -60,10 +60,10 @@ pub fn section(title: Str, found: [Range], shows_all: Bool, describe: fn(Range) 
 
 pub fn show_breakdown(parts: Breakdown) -> Text { show_equation(Equation.of(parts)) }
 
-pub fn show_equation(equation: Equation) -> Text {
-  "fee {show_kobo(equation.fee)} = tax {show_kobo(equation.tax)} + costs {show_kobo(equation.costs)}"
-    + " + agent {show_kobo(equation.agent)} + supervisor {show_kobo(equation.supervisor)}"
-    + " + margin {show_kobo(equation.margin)}"
+pub fn show_equation(kobo: Equation) -> Text {
+  "fee {show_kobo(kobo.fee)} = tax {show_kobo(kobo.tax)} + costs {show_kobo(kobo.costs)}"
+    + " + agent {show_kobo(kobo.agent)} + supervisor {show_kobo(kobo.supervisor)}"
+    + " + margin {show_kobo(kobo.margin)}"
 }
 
 // All the ranges that have one problem.
