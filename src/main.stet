@@ -16,18 +16,23 @@ import ./withdrawals
 
 // Audits the fees on cash withdrawals.
 type Command =
-  | check(schedule: cli.File, Check)  // examine every amount up to the schedule's limit
+  | check(schedule: cli.File, WarningOptions)  // examine every amount up to the schedule's limit
   | explain(schedule: cli.File, amount: Text)  // show where the fee on one amount goes
-  | compare(old: cli.File, new: cli.File, Check, Compare)  // show what new prices make worse
+  // show what new prices make worse
+  | compare(old: cli.File, new: cli.File, WarningOptions, TotalsOptions)
 
-data Check {
+data WarningOptions {
   all: Bool,  // list every range, and not just the worst few
   // report a change of more than this for one more naira
   jump: PriceOption = PriceOption(problems.default_jump),
   gain: PriceOption = PriceOption(0),  // report a split that gains more than this
 }
 
-data Compare {
+fn WarningOptions.tolerances(self) -> Tolerances {
+  Tolerances { jump: @jump.price, gain: @gain.price }
+}
+
+data TotalsOptions {
   withdrawals: cli.File?,  // add up the real withdrawals in this file, one amount on each line
   average: Bool,           // show what their totals come to per withdrawal
 } where not average or withdrawals is not none, "--average needs --withdrawals FILE"
@@ -47,8 +52,8 @@ PriceOption is FromText {
 }
 
 Command is cli.Cli
-Check is cli.Cli { jump as "--jump NAIRA", gain as "--gain NAIRA" }
-Compare is cli.Cli { withdrawals as "--withdrawals FILE" }
+WarningOptions is cli.Cli { jump as "--jump NAIRA", gain as "--gain NAIRA" }
+TotalsOptions is cli.Cli { withdrawals as "--withdrawals FILE" }
 
 data Outcome { output: Text, exit_code: u8 = 0 }
 
@@ -61,12 +66,12 @@ fn load(file: cli.File) -> Schedule {
   schedule_text.read(text) catch e { mistake("{file.text()}: {e.message}") }
 }
 
-fn check(prices: Schedule, options: Check) -> Outcome {
+fn check(prices: Schedule, options: WarningOptions) -> Outcome {
   // A schedule passes just when it has no loss, and no jump or split beyond what the options allow.
   spec allowed = Tolerances { jump: options.jump.price, gain: options.gain.price }
   claim result.exit_code == if meaning.is_sound(prices, allowed) { 0 } else { 1 }
 
-  tolerances = Tolerances { jump: options.jump.price, gain: options.gain.price }
+  tolerances = options.tolerances()
   found = audit.examine(prices, tolerances)
   Outcome {
     output: report.examination(prices, found, tolerances, options.all),
@@ -93,30 +98,30 @@ fn load_both(old_file: cli.File, new_file: cli.File) -> Comparison {
   )
 }
 
-fn load_withdrawals(file: cli.File) -> List<Amount> {
+// An average can only be asked for along with the amounts that it's of.
+data Withdrawals { amounts: List<Amount>, shows_average: Bool }
+
+fn load_withdrawals(options: TotalsOptions) -> Withdrawals? {
+  file = try options.withdrawals
   contents = io.read(file.path()) catch e { mistake(e.unquoted().text()) }
-  withdrawals.read(contents) catch e { mistake("{file.text()}: {e.message}") }
+  amounts = withdrawals.read(contents) catch e { mistake("{file.text()}: {e.message}") }
+  Withdrawals { amounts, shows_average: options.average }
 }
 
-fn compare(
-  prices: Comparison,
-  options: Check,
-  amounts: List<Amount>?,
-  shows_average: Bool,
-) -> Outcome {
+fn compare(prices: Comparison, options: WarningOptions, to_add_up: Withdrawals?) -> Outcome {
   // The verdict goes by the warnings alone, and so not by the withdrawals or who is worse off.
   spec allowed = Tolerances { jump: options.jump.price, gain: options.gain.price }
   claim result.exit_code == if prices.is_no_worse(allowed) { 0 } else { 1 }
 
-  tolerances = Tolerances { jump: options.jump.price, gain: options.gain.price }
+  tolerances = options.tolerances()
   found = prices.new_or_worse(tolerances)
   var output = comparison_report.coverage(prices)
     + comparison_report.worse_off(prices, options.all)
     + comparison_report.new_or_worse(prices.proposed, found, tolerances, options.all)
-  if amounts is some(listed) {
-    added_up = totals.add_up(prices, listed)
+  if to_add_up is some(listed) {
+    added_up = totals.add_up(prices, listed.amounts)
     output += comparison_report.withdrawal_totals(added_up)
-    if shows_average { output += comparison_report.withdrawal_averages(added_up) }
+    if listed.shows_average { output += comparison_report.withdrawal_averages(added_up) }
   }
 
   Outcome { output, exit_code: if found.is_empty() { 0 } else { exit_warned } }
@@ -126,14 +131,9 @@ fn run(command: Command) -> Outcome fails Mistake {
   match command {
     :check(file, options) => check(load(file), options)
     :explain(file, amount) => explain(load(file), amount)
-    :compare(old_file, new_file, options, inputs) => {
+    :compare(old_file, new_file, options, totals_options) => {
       prices = load_both(old_file, new_file)
-      compare(
-        prices,
-        options,
-        inputs.withdrawals.map(file => load_withdrawals(file)),
-        inputs.average,
-      )
+      compare(prices, options, load_withdrawals(totals_options))
     }
   }
 }
