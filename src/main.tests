@@ -3,12 +3,27 @@ import server/scenarios { CommandResult, run_command }
 
 const example: [u8] = embed "../examples/withdrawals.fees"
 
+// Runs the command on a machine that has just these files, each a name and its contents.
+fn run_with(files: [(Str, [u8])], arguments: Str, check: fn(CommandResult)) {
+  scenarios.run(main, autostart: false, files: files, () => check(run_command(arguments)))
+}
+
 // Runs the command on a machine whose file `prices` holds this schedule.
 fn run_on(prices: [u8], arguments: Str, check: fn(CommandResult)) {
-  scenarios.run(main, autostart: false, () => {
-    scenarios.write_file("prices", prices)
-    check(run_command(arguments))
-  })
+  run_with([("prices", prices)], arguments, check)
+}
+
+// Compares the schedules in old.fees and new.fees, on a machine whose file day.txt holds `day`.
+fn run_compare_on(day: Str, current: Str, proposed: Str, options: Str, check: fn(CommandResult)) {
+  run_with(
+    [("day.txt", day), ("old.fees", current), ("new.fees", proposed)],
+    "compare old.fees new.fees {options}",
+    check,
+  )
+}
+
+fn run_compare(current: Str, proposed: Str, options: Str, check: fn(CommandResult)) {
+  run_compare_on("", current, proposed, options, check)
 }
 
 fn refused(message: Str) -> CommandResult {
@@ -254,20 +269,6 @@ test "an included tax's whole rate counts, even where it's capped" with scenario
 
     """
   run_on(banded_levy, "explain prices 10,000", got => { expect got == CommandResult { stdout } })
-}
-
-// Compares the schedules in old.fees and new.fees, on a machine whose file day.txt holds `day`.
-fn run_compare_on(day: Str, current: Str, proposed: Str, options: Str, check: fn(CommandResult)) {
-  scenarios.run(main, autostart: false, () => {
-    scenarios.write_file("day.txt", day)
-    scenarios.write_file("old.fees", current)
-    scenarios.write_file("new.fees", proposed)
-    check(run_command("compare old.fees new.fees {options}"))
-  })
-}
-
-fn run_compare(current: Str, proposed: Str, options: Str, check: fn(CommandResult)) {
-  run_compare_on("", current, proposed, options, check)
 }
 
 const flat_fee = "minimum: 100\nlimit: 1,000\nfee: 50\ncommission agent: 20\n"
@@ -1033,20 +1034,20 @@ test "any other # begins a comment, and charges with different names all count" 
 }
 
 test "a second --withdrawals is refused before any file is read" with scenarios {
-  scenarios.run(main, autostart: false, () => {
-    scenarios.write_file("prices", thousands)
-    scenarios.write_file("monday.txt", "1,000\n1,200\n")
-    scenarios.write_file("tuesday.txt", "1,500\n")
-    schedules = each("prices prices", "missing.fees absent.fees")
-    expect run_command("compare {schedules} --withdrawals monday.txt --withdrawals tuesday.txt")
-      == refused("--withdrawals can be given only once, so join the files into one (see --help)")
-  })
+  schedules = each("prices prices", "missing.fees absent.fees")
+  run_with(
+    [("prices", thousands), ("monday.txt", "1,000\n1,200\n"), ("tuesday.txt", "1,500\n")],
+    "compare {schedules} --withdrawals monday.txt --withdrawals tuesday.txt",
+    got => {
+      expect got
+        == refused("--withdrawals can be given only once, so join the files into one (see --help)")
+    },
+  )
 }
 
 test "a schedule whose name is --withdrawals isn't taken for the option" with scenarios {
-  scenarios.run(main, autostart: false, () => {
-    scenarios.write_file("--withdrawals", flat_fee)
-    expect run_command("compare -- --withdrawals --withdrawals").exit_code == 0
+  run_with([("--withdrawals", flat_fee)], "compare -- --withdrawals --withdrawals", got => {
+    expect got.exit_code == 0
   })
 }
 
