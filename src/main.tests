@@ -306,19 +306,10 @@ const nothing_new = """
   Splits that earn the agent more (new or worse): none
   """
 
-const steady_supervisor = """
-  minimum: 100
-  limit: 199
-  fee: 50
-  commission agent: 20
-  commission supervisor: 5
-  """
+const without_supervisor = "minimum: 100\nlimit: 199\nfee: 50\ncommission agent: 20\n"
+const steady_supervisor = without_supervisor + "commission supervisor: 5"
 
-const seven_cuts = """
-  minimum: 100
-  limit: 199
-  fee: 50
-  commission agent: 20
+const seven_cuts = without_supervisor + """
   commission supervisor
     up to 104: 4
     105 to 109: 5
@@ -385,15 +376,7 @@ test "an amount that only the new schedule covers had no warning before" with sc
     cost switch: 2% of amount
     commission agent: 8
     """
-  proposed = """
-    minimum: 499
-    limit: 1,200
-    fee
-      up to 499: 10
-      from 500: 30
-    cost switch: 2% of amount
-    commission agent: 8
-    """
+  proposed = current.replace("minimum: 500\nlimit: 999", "minimum: 499\nlimit: 1,200")
   stdout = """
     Compared every whole-naira amount from ₦500 to ₦999.
     Only the new schedule covers ₦499.
@@ -452,18 +435,10 @@ test "a warning is listed only where it grew, from a figure that may be tolerate
       from 120: 10
     commission agent: 10
     """
-  proposed = """
-    minimum: 100
-    limit: 199
-    fee
-      up to 149: 20
-      from 150: 31
-    cost cash paid by agent
-      up to 119: 31
-      120 to 139: 15
-      from 140: 10
-    commission agent: 10
-    """
+  proposed = current
+    .replace("from 150: 28", "from 150: 31")
+    .replace("up to 119: 30", "up to 119: 31")
+    .replace("from 120: 10", "120 to 139: 15\n  from 140: 10")
   stdout = """
     Compared every whole-naira amount from ₦100 to ₦199.
 
@@ -520,20 +495,7 @@ test "a small loss on a common withdrawal shows in the totals" with scenarios {
     commission agent: 60% of net fee, round down to 1, min 30
     commission supervisor: 10% of net fee, round down to 1, min 10
     """
-  proposed = """
-    minimum: 5000
-    limit: 10,000
-    fee
-      up to 5,000: 100
-      from 5,001: 150
-    tax VAT: 7.5% included in fee
-    cost switch: 0.5% of amount, cap 100
-    cost levy
-      up to 9,999: 0
-      from 10,000: 50
-    commission agent: 60% of net fee, round down to 1, min 30
-    commission supervisor: 10% of net fee, round down to 1, min 10
-    """
+  proposed = current.replace("from 5,001: 200", "from 5,001: 150")
   day = "# Monday\n10,000\n5000\n\n₦10,000  # again\n7,001.00\n50,000\n4,999\n"
   stdout = """
     Compared every whole-naira amount from ₦5,000 to ₦10,000.
@@ -629,13 +591,9 @@ test "each withdrawal is rounded alone" with scenarios {
     tax VAT: 7.5% of fee
     commission agent: 50% of fee, round down to 0.01
     """
-  proposed = """
-    minimum: 100
-    limit: 300
-    fee: 2% of amount
-    tax VAT: 7.5% of fee
-    commission agent: 50% of fee, round down to 0.01
-    """
+  proposed = current
+    .replace("minimum: 99\nlimit: 400", "minimum: 100\nlimit: 300")
+    .replace("fee: 1%", "fee: 2%")
   day = "101\r\n101\r\n101\r\n300\r\n301\r\n"
   stdout = """
     Compared every whole-naira amount from ₦100 to ₦300.
