@@ -1,6 +1,6 @@
 import ./schedule_text
 
-fn comparing(current: Str, proposed: Str) -> Comparison {
+pub fn comparing(current: Str, proposed: Str) -> Comparison {
   Comparison.of(schedule_text.read(current), schedule_text.read(proposed))
     else panic("the test's schedules share an amount")
 }

@@ -1,18 +1,10 @@
-import ./schedule_text
-
-fn totals_of(current: Str, proposed: Str, amounts: [Amount]) -> Totals {
-  prices = Comparison.of(schedule_text.read(current), schedule_text.read(proposed))
-    else panic("the test's schedules share an amount")
-  add_up(prices, amounts)
-}
-
 test "a withdrawal that just one schedule covers enters neither total" {
-  found = totals_of(
+  prices = comparison.comparing(
     "minimum: 10\nlimit: 30\nfee: 10% of amount\ncommission agent: 1",
     "limit: 20\nfee: 5% of amount\ncommission agent: 1",
-    [20, 9, 10, 21, 10, 31],
   )
 
+  found = add_up(prices, [20, 9, 10, 21, 10, 31])
   expect found.counted == 3 and found.left_out == 3
   expect found.current.total.change_to(found.proposed.total) == Equation(margin: -200)
   expect found.current.total.fee == 400 and found.proposed.total.fee == 200
