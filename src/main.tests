@@ -67,7 +67,7 @@ pub fn refused(message: Str) -> CommandResult {
 
 type Argument = file(is_joined: Bool) | all | jump(u8) | gain(u8)
 
-test "any other option may be repeated, and its last value counts" with scenarios {
+test "any option but --withdrawals may be repeated, and its last value counts" with scenarios {
   options = "--withdrawals day.txt --jump 1 --jump 2 --gain 3 --gain 4 --average --average"
   run_compare_on("100", flat_fee, flat_fee, options, got => {
     expect got.stdout.contains("more than ₦2.00") and got.stdout.contains("by over ₦4.00")
