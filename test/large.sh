@@ -1,6 +1,7 @@
 #!/bin/sh
 # Audits and compares two million amounts. Trying every pair would take far longer than is allowed.
 set -eu
+. "$(dirname "$0")/helpers.sh"
 
 cat > prices <<END
 limit: 2,000,000
@@ -14,20 +15,7 @@ cost switch
 commission agent: 40% of net fee
 END
 
-# Runs the program, which should warn of something, and saves its report in the file out.
-expect_warning() {
-  code=0
-  timeout 120 "$PROGRAM" "$@" > out || code=$?
-  test "$code" = 1
-}
-
-expect_lines() {
-  for line in "$@"; do
-    grep -qxF -- "$line" out || { echo "expected '$line', but got: $(cat out)"; exit 1; }
-  done
-}
-
-expect_warning check prices
+expect_exit 1 timeout 120 "$PROGRAM" check prices
 expect_lines \
   'Losses for the company: 1 amount in 1 range' \
   '  ₦2,000,000: at ₦2,000,000 the company loses ₦1,627.91' \
@@ -35,7 +23,7 @@ expect_lines \
   'Splits that cost the customer less: 1,000,000 amounts in 1 range'
 
 sed 's/500 + /400 + /' prices > earlier
-expect_warning compare earlier prices
+expect_exit 1 timeout 120 "$PROGRAM" compare earlier prices
 expect_lines \
   'Worse for the customer: 1,000,000 amounts in 1 range' \
   'Losses for the company (new or worse): none' \

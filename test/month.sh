@@ -1,6 +1,7 @@
 #!/bin/sh
 # Adds up a month of the largest withdrawals, with so many costs that the totals pass 64 bits.
 set -eu
+. "$(dirname "$0")/helpers.sh"
 
 cat > old.fees <<END
 minimum: 999,999,001
@@ -16,9 +17,7 @@ done
 
 awk 'BEGIN { for (n = 0; n < 1000000; n++) print "₦1,000,000,000"; print 5 }' > month.txt
 
-code=0
-timeout 120 "$PROGRAM" compare old.fees new.fees --withdrawals month.txt > out || code=$?
-test "$code" = 1
+expect_exit 1 timeout 120 "$PROGRAM" compare old.fees new.fees --withdrawals month.txt
 
 cat > expected <<END
 Totals for 1,000,000 withdrawals
@@ -31,11 +30,7 @@ END
 
 tail -n 6 out | diff expected -
 
-code=0
-timeout 120 "$PROGRAM" compare old.fees new.fees --withdrawals month.txt --average > averaged \
-  || code=$?
-test "$code" = 1
-
+# --average adds its section to that report.
 cat out - > expected <<END
 
 Average per withdrawal
@@ -44,4 +39,5 @@ Average per withdrawal
   change: fee ₦0.00 = tax ₦0.00 + costs ₦100,000,000,000.00 + agent ₦0.00 + supervisor ₦0.00 + margin -₦100,000,000,000.00
 END
 
-diff expected averaged
+expect_exit 1 timeout 120 "$PROGRAM" compare old.fees new.fees --withdrawals month.txt --average
+diff expected out

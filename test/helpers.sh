@@ -1,0 +1,25 @@
+# The checks that the shell scripts share. With no #! line, this isn't run as a test itself.
+
+# Runs a command, saves what it prints in the files out and err, and checks its exit code.
+expect_exit() {
+  expected_code=$1
+  shift
+  code=0
+  "$@" > out 2> err || code=$?
+  if [ "$code" != "$expected_code" ]; then
+    echo "$*: expected exit code $expected_code, but got $code: $(cat err)"
+    exit 1
+  fi
+}
+
+# Checks that a file holds some text.
+expect_text() {
+  grep -qF -- "$2" "$1" || { echo "expected '$2' in $1, but got: $(cat "$1")"; exit 1; }
+}
+
+# Checks that each argument is a whole line of the file out.
+expect_lines() {
+  for line in "$@"; do
+    grep -qxF -- "$line" out || { echo "expected '$line', but got: $(cat out)"; exit 1; }
+  done
+}
