@@ -1,7 +1,7 @@
 // The rules for the name of a tax or a cost.
 import unicode
 import ./mistakes { mistake }
-import ./schedule { Party }
+import ./schedule { Kind, Party }
 
 // `text` is as it was typed, less its quotes. `key` is the same for all the ways to type it.
 pub type Name { text: Text?, key: Text }
@@ -46,8 +46,8 @@ pub fn Name.needs_payer(self) -> Bool {
 }
 
 // Taxes and costs share their names, but there may be one heading of each kind that has none.
-pub fn Name.clashes_with(self, other: Name, is_same_kind: Bool) -> Bool {
-  @key == other.key and (is_same_kind or not (@is_blank() or other.is_blank()))
+pub fn clash(one: Name, one_kind: Kind?, other: Name, other_kind: Kind?) -> Bool {
+  one.key == other.key and (one_kind == other_kind or not (one.is_blank() or other.is_blank()))
 }
 
 fn Name.is_blank(self) -> Bool { unicode.trim(@text else "").is_empty() }

@@ -115,7 +115,7 @@ fn Draft.add_section(edit self, heading: Heading, line: Int) {
 }
 
 fn Heading.repeats(self, other: Heading) -> Bool {
-  @name.clashes_with(other.name, is_same_kind: @kind == other.kind)
+  names.clash(@name, @kind, other.name, other.kind)
 }
 
 fn Draft.add_band(edit self, first: Amount, last: Amount, text: Str, line: Int) {
