@@ -1,5 +1,5 @@
 #!/usr/bin/env python3
-"""Compares all that the built program prints with a slow model's, on random schedules.
+"""Tests all that the built program prints against a slow model's, on random schedules.
 
 The model follows README.md, in exact fractions, and tries every pair of withdrawals.
 """
@@ -92,6 +92,7 @@ def random_charge(rng, title, kind, payer, minimum, limit, scale):
 def random_charges(rng, minimum, limit, scale):
     headings = [("fee", "fee", "company")]
     headings += [(f"tax {n}", "tax", "company") for n in range(rng.randrange(5))]
+    # A cost can't have the same name as a tax, so their numbers begin above those of the taxes.
     headings += [(f"cost {10 + n}", "cost", rng.choice(PARTIES)) for n in range(rng.randrange(3))]
     headings.append(("commission agent", "agent", rng.choice(["company", "supervisor"])))
     if rng.randrange(4):
@@ -320,7 +321,7 @@ def shape(text):
     return "empty" if text.endswith(": none\n") else "cut down" if "Not shown" in text else "whole"
 
 
-def compare_reports(rng, at):
+def test_check(rng, at):
     gains = [best_gains(at, *splitter[:2]) for splitter in SPLITTERS]
     for options, jump, gain in random_options(rng):
         got = run("check", "prices", *options)
@@ -334,7 +335,7 @@ def compare_reports(rng, at):
         expect(got, 0 if set(shapes) == {"empty"} else 1, heading + "".join(sections))
 
 
-def compare_explanation(charges, amount):
+def test_explain_at(charges, amount):
     rows = []
 
     def add_row(charge, kobo):
@@ -350,11 +351,11 @@ def compare_explanation(charges, amount):
     expect(run("explain", "prices", str(amount)), 0, expected)
 
 
-def compare_explanations(rng, minimum, limit, charges):
+def test_explain(rng, minimum, limit, charges):
     edges = [n for charge in charges for band in charge["bands"] for n in band[:2]]
     inside = [n for n in edges if minimum <= n <= limit] + [rng.randint(minimum, limit)]
     for amount in {minimum, limit, *rng.choices(inside, k=3)}:
-        compare_explanation(charges, amount)
+        test_explain_at(charges, amount)
 
     for amount in [minimum - 1, limit + 1]:
         message = f'fee-audit: "{amount}" isn\'t a whole amount from {span(minimum, limit)}\n'
@@ -397,13 +398,13 @@ def flaw_messages(minimum, limit, charge):
     return []
 
 
-def compare_damaged(rng, minimum, limit, charges):
+def test_damaged_bands(rng, minimum, limit, charges):
     charge = rng.choice(charges)
     damage(rng, charge["bands"])
     write_schedule(rng, minimum, limit, charges)
     messages = [f"fee-audit: prices: {text}\n" for text in flaw_messages(minimum, limit, charge)]
     if not messages:
-        return compare_explanations(rng, minimum, limit, charges)
+        return test_explain(rng, minimum, limit, charges)
 
     for got in [run("check", "prices"), run("explain", "prices", str(minimum))]:
         expect(got, 2, stderr=got[2] if got[2] in messages else messages[0])
@@ -489,7 +490,7 @@ def totals(old, new, amounts, shows_average):
     return text
 
 
-def compare_comparisons(rng, old, new):
+def test_compare(rng, old, new):
     if not old.keys() & new:
         tried["nothing shared"] += 1
         message = (
@@ -532,19 +533,20 @@ def random_size(rng, seed):
     return minimum, minimum + rng.choice([0, 1, 40, 150, 300]), 1
 
 
-def check(seed):
+def try_a_schedule(seed):
+    """Tests `check` and `explain` on one schedule, and on copies whose bands are damaged."""
     rng = random.Random(seed)
     minimum, limit, scale = random_size(rng, seed)
     charges = random_charges(rng, minimum, limit, scale)
     write_schedule(rng, minimum, limit, charges)
-    compare_reports(rng, {amount: price(charges, amount) for amount in range(minimum, limit + 1)})
-    compare_explanations(rng, minimum, limit, charges)
+    test_check(rng, {amount: price(charges, amount) for amount in range(minimum, limit + 1)})
+    test_explain(rng, minimum, limit, charges)
     for _ in range(3):
-        compare_damaged(rng, minimum, limit, copy.deepcopy(charges))
+        test_damaged_bands(rng, minimum, limit, copy.deepcopy(charges))
 
 
-def check_change(seed):
-    """Compares a schedule with one in which a few charges differ, or none, or all."""
+def try_a_change(seed):
+    """Tests `compare` on a schedule and one in which a few charges differ, or none, or all."""
     rng = random.Random(f"change {seed}")
     lowest, highest, scale = random_size(rng, seed)
     charges = random_charges(rng, lowest, highest, scale)
@@ -561,11 +563,11 @@ def check_change(seed):
         write_schedule(rng, minimum, limit, charges, name)
         return {amount: price(charges, amount) for amount in range(minimum, limit + 1)}
 
-    compare_comparisons(rng, prices("prices", charges), prices("proposed", proposed))
+    test_compare(rng, prices("prices", charges), prices("proposed", proposed))
 
 
 tried = Counter()
-for trial, names in [(check, ["prices"]), (check_change, ["prices", "proposed"])]:
+for trial, names in [(try_a_schedule, ["prices"]), (try_a_change, ["prices", "proposed"])]:
     for seed in range(224):
         try:
             trial(seed)
