@@ -1,31 +1,155 @@
 # fee-audit
 
-Audits the fees on cash withdrawals before prices change. It examines every whole-naira amount up to
-a limit, and reports:
+fee-audit is a command that checks the fees on cash withdrawals before prices change. Staff write
+down the fee, and the taxes, costs and commissions that are paid out of it, in a file called a
+*schedule*. The command examines every whole-naira amount up to the schedule's limit, and warns of
+three kinds of problem:
 
-- **losses:** ranges where the company, the agent or the supervisor pays out more than they get
-- **jumps:** amounts where one more naira suddenly changes the fee, or what anyone keeps
-- **splits:** ranges where two smaller withdrawals cost the customer less, or earn the agent more
+- A **loss** is where the company, the agent or the supervisor pays out more than they get.
+- A **jump** is where one more naira suddenly changes the fee, or what anyone keeps.
+- A **split** is where two smaller withdrawals cost the customer less, or earn the agent more.
 
-Each range comes with its worst amount, worked out to the kobo:
+It can also explain the fee on one amount, and show what a proposed schedule would make worse.
 
-    Losses for the company: 552 amounts in 2 ranges
-      ₦10,000 to ₦10,533: at ₦10,000 the company loses ₦5.47
-        fee ₦150.00 = tax ₦10.47 + costs ₦120.00 + agent ₦10.00 + supervisor ₦15.00 + margin -₦5.47
+## Auditing a schedule
 
-That's from [this report](examples/withdrawals.report) on [this schedule](examples/withdrawals.fees).
+In [examples/short.fees](examples/short.fees), the fee has two bands. The company pays a network
+cost and the agent's commission out of it:
 
-## Running it
+    minimum: 100
+    limit: 10,000
+    fee
+      up to 5,000: 50
+      from 5,001: 120
+    cost switch: 1% of amount
+    commission agent: 20% of fee
+
+Build the program, and then audit that schedule:
 
     stet build
+    tmp/main check examples/short.fees
+
+It prints this report:
+
+    Examined every whole-naira amount from ₦100 to ₦10,000.
+
+    Losses for the company: 1,400 amounts in 2 ranges
+      ₦4,001 to ₦5,000: at ₦5,000 the company loses ₦10.00
+        fee ₦50.00 = tax ₦0.00 + costs ₦50.00 + agent ₦10.00 + supervisor ₦0.00 + margin -₦10.00
+      ₦9,601 to ₦10,000: at ₦10,000 the company loses ₦4.00
+        fee ₦120.00 = tax ₦0.00 + costs ₦100.00 + agent ₦24.00 + supervisor ₦0.00 + margin -₦4.00
+
+    Losses for the agent: none
+
+    Losses for the supervisor: none
+
+    Jumps of more than ₦5.00 for one more naira: 1 amount in 1 range
+      ₦5,001: from ₦5,000 to ₦5,001 the fee goes ₦50.00 → ₦120.00
+        agent goes ₦10.00 → ₦24.00, supervisor stays at ₦0.00, margin goes -₦10.00 → ₦45.99
+
+    Splits that cost the customer less: 5,000 amounts in 1 range
+      ₦5,001 to ₦10,000: ₦5,001 as ₦4,901 + ₦100 saves ₦20.00
+        the fees are ₦50.00 + ₦50.00 = ₦100.00, against ₦120.00 for one withdrawal
+
+    Splits that earn the agent more: 9,701 amounts in 2 ranges
+      ₦200 to ₦5,000: ₦200 as ₦100 + ₦100 earns an extra ₦10.00
+        the agent keeps ₦10.00 + ₦10.00 = ₦20.00, against ₦10.00 for one withdrawal
+      ₦5,101 to ₦10,000: ₦5,101 as ₦5,001 + ₦100 earns an extra ₦10.00
+        the agent keeps ₦24.00 + ₦10.00 = ₦34.00, against ₦24.00 for one withdrawal
+
+Each range of amounts comes with its worst one, worked out to the kobo. The *margin* is what the
+company keeps. The command exits with 1 here because it has warnings, and with 0 when it has none.
+
+## What you can rely on
+
+These things are proved of every schedule, once it has been read:
+
+- Each fee equals its tax, costs, commissions and margin, to the kobo.
+- Every amount has exactly one band of the fee and of each charge, or else there's no audit.
+- The audit finds every loss, and every jump and split in two that's larger than you allow. Every
+  amount in a range has that problem, and the example is the worst of them.
+- A comparison finds just the warnings that are new or worse, and its totals and averages add up.
+
+Reading the files and the command line is only tested, and so is printing the reports. So use
+`explain` to see that each charge and its payer were read as you meant. Speed is only measured, and
+splits into three or more aren't examined. The [full list](#whats-proved-and-whats-tested) is below.
+
+The rest of this page is for reference.
+
+## Writing a schedule
+
+This schedule uses most of the format:
+
+    minimum: 100     # the smallest withdrawal, which is 1 if this is left out
+    limit: 100,000   # the largest
+
+    fee
+      up to 5,000:      100
+      5,001 to 20,000:  1.5% of amount, round up to 1, min 100
+      from 20,001:      200 + 1% of amount, cap 900
+
+    tax VAT: 7.5% included in fee
+    cost switch: 0.5% of amount, cap 100
+    cost cash handling paid by agent: 0.2% of amount
+    commission agent: 50% of net fee, round down to 1
+    commission supervisor: 10% of agent commission
+
+A schedule needs `limit`, `fee` and `commission agent`, and may have any number of taxes and costs.
+The fee is all that the customer pays, so no tax is charged on top of it. The company pays for
+everything out of the fee, unless a cost or a commission says `paid by agent` or
+`paid by supervisor`. In a report, "agent" and "supervisor" are what they keep after that.
+
+`minimum` and `limit` come before the fee and every charge, in either order. Either one on a later
+line is refused, indented or not. A charge's own bounds are written `min` and `cap`, in its formula.
+
+A name that has a digit goes in quotes, as in `cost "3G data": 2`, so that a band or a cap can't be
+mistaken for part of it. A tax or a cost whose name mentions the agent or the supervisor has to say
+who pays, as in `cost agent training paid by company: 1`.
+
+No two taxes or costs may have the same name, though one tax and one cost may both have none. Names
+are the same if they differ only in case, spaces, punctuation, invisible characters or how an accent
+was typed, as `tax cash-back` and `cost Cashback` do. **Another spelling is another charge,** so
+`cost levy` and `cost levies` are both taken.
+
+A line's first `#` begins a comment, which may hold anything. But the line is refused if that `#` is
+directly followed by a digit, as in `#1,500` or `POS #2`, or comes after a double quote, straight or
+curly, that hasn't been closed. Write ₦ for naira, and leave `#` out of names. **`POS # 2` is still a
+comment** from the `#` on, and so is `POS #B`, so a `paid by` after either isn't read.
+
+The fee and every charge have either one formula, or bands on the lines below. A band includes both
+of its ends. **Bands that overlap or leave a gap stop the audit,** so write `0` where nothing is due.
+
+A formula is a flat sum, a percentage, or the two joined by `+`. Any of these may follow, each after
+a comma and a space: `round up to N`, `round down to N` or `round to nearest N`; `min N`; and
+`cap N`. It's rounded once, to the nearest kobo unless you say, with halves going up. The min and the
+cap apply after that. "₦100 for each ₦5,000 or part of it" is `2% of amount, round up to 100`.
+
+| A percentage | Is taken of | And can be used in |
+|-|-|-|
+| `of amount` | the withdrawal | anything |
+| `of fee` | all that the customer pays | taxes, costs, commissions |
+| `included in fee` | the untaxed price, so 7.5% alone is 7.5/107.5 of the fee | taxes |
+| `of fee after tax` | the fee less all taxes | costs, commissions |
+| `of net fee` | the fee less all taxes and the costs that the company pays | commissions |
+| `of agent commission` | the agent's commission, before anything that the agent pays | the supervisor's commission |
+
+All the taxes that are `included in fee` on an amount are due on the same untaxed price. Each takes
+its own rate, over 100 plus the total of their rates, of the fee: 7.5% and 5% take 7.5/112.5 and
+5/112.5. Only rates enter that total, so one tax's flat part, rounding, min or cap never changes
+another tax. Taxes `of fee` or `of amount` stay out of it.
+
+## Commands and options
+
+`check` is the audit, `explain` lists every charge on one amount, and `compare` shows
+[what new prices would make worse](#comparing-prices). These commands use a fuller
+[schedule](examples/withdrawals.fees), and the first prints
+[this report](examples/withdrawals.report):
+
     tmp/main check examples/withdrawals.fees
     tmp/main check examples/withdrawals.fees --all --jump 20 --gain 1
     tmp/main explain examples/withdrawals.fees 10,000
     tmp/main compare examples/today.fees examples/withdrawals.fees \
       --withdrawals examples/morning.txt --average
-
-`check` is the audit, `explain` lists every charge on one amount, and `compare` shows
-[what new prices would make worse](#comparing-prices).
 
 | Option of `check` and `compare` | Meaning |
 |-|-|
@@ -33,27 +157,16 @@ That's from [this report](examples/withdrawals.report) on [this schedule](exampl
 | `--jump NAIRA` | Report only jumps of more than this. It's 5 unless you say. |
 | `--gain NAIRA` | Report only splits that gain more than this. It's 0, so even a kobo from rounding shows. |
 
+An option may be repeated, and the last one counts. Only `--withdrawals` is refused the second time,
+even with the same file.
+
 The exit code is 0 for no warnings, 1 for warnings, 2 if the schedule or the command was refused,
 and 3 if the report couldn't be written. A closed pipe, as with `| head`, ends it quietly with 141.
-
-A limit of ₦100,000 takes under a second. Above that the time depends on the rates, and can grow with
-the square of the limit. At ₦1,000,000, allow 40 seconds for `check` and 80 for `compare`. These
-times for `check` were measured at that limit, on four cores of a processor that has AVX2:
-
-| Schedule | Seconds |
-|-|-|
-| Simple, such as a flat fee, or the example above | 0.2 to 1 |
-| Everyday rates, as in test/rates.sh, which `compare` does in 10 | 4 to 5 |
-| 100 random ones whose rates have two decimal places | 3 for the median, and 12 at worst |
-| 30 random ones whose rates have four | 3 for the median, and 15 at worst |
-| The worst found: a thousand bands or more, each steeper than the last, which `compare` does in 66 | 34 |
-
-A limit of ₦10,000,000 takes 230 to 500 MB, and `--all` can take several times that.
 
 ## Comparing prices
 
 `compare OLD NEW` takes today's schedule and a proposed one. These lines are from
-[the report](examples/comparison.report) of the command above:
+[the report](examples/comparison.report) of the last command above:
 
     Compared every whole-naira amount from ₦100 to ₦50,000.
     Only the new schedule covers ₦50,001 to ₦100,000.
@@ -96,8 +209,8 @@ A limit of ₦10,000,000 takes 230 to 500 MB, and `--all` can take several times
   the number of withdrawals in the totals, or with "none" if they hold none. Each figure is the
   nearest kobo, with a half going away from zero, unless the parts would then miss the fee. Then the
   parts that were closest to rounding the other way do so, as the old margin of ₦47.6656 does above.
-  The change is the new average less the old, as they're shown, so a part's can be a kobo even where
-  its totals are the same.
+  Of parts that tie, the later in the line does. The change is the new average less the old, as
+  they're shown, so a part's can be a kobo even where its totals are the same.
 
 In every section, the worst amount or range is the one that got worse by most, and ties go to the
 lower.
@@ -107,73 +220,30 @@ and FILE never changes the verdict. It's 2 for the first of these: `--withdrawal
 `--average` without it; `check` would refuse OLD, or NEW; they share no amount; or FILE can't be
 read or has a bad line. Lost output is as in `check`.
 
+## Time and memory
+
+A limit of ₦100,000 takes under a second. Above that the time depends on the rates, and can grow with
+the square of the limit. At ₦1,000,000, allow 40 seconds for `check` and 80 for `compare`. These
+times for `check` were measured at that limit, on four cores of a processor that has AVX2:
+
+| Schedule | Seconds |
+|-|-|
+| Simple, such as a flat fee, or examples/withdrawals.fees | 0.2 to 1 |
+| Everyday rates, as in test/rates.sh, which `compare` does in 10 | 4 to 5 |
+| 100 random ones whose rates have two decimal places | 3 for the median, and 12 at worst |
+| 30 random ones whose rates have four | 3 for the median, and 15 at worst |
+| The worst found: a thousand bands or more, each steeper than the last, which `compare` does in 66 | 34 |
+
+A limit of ₦10,000,000 takes 230 to 500 MB, and `--all` can take several times that.
+
 A comparison takes about twice the time of checking NEW, or longer if OLD's rates are the slower
 kind, and up to twice the memory. A million withdrawals add under a second and about 40 MB.
-
-## Writing a schedule
-
-    minimum: 100     # the smallest withdrawal, which is 1 if this is left out
-    limit: 100,000   # the largest
-
-    fee
-      up to 5,000:      100
-      5,001 to 20,000:  1.5% of amount, round up to 1, min 100
-      from 20,001:      200 + 1% of amount, cap 900
-
-    tax VAT: 7.5% included in fee
-    cost switch: 0.5% of amount, cap 100
-    cost cash handling paid by agent: 0.2% of amount
-    commission agent: 50% of net fee, round down to 1
-    commission supervisor: 10% of agent commission
-
-A schedule needs `limit`, `fee` and `commission agent`, and may have any number of taxes and costs.
-The company pays for everything out of the fee, unless a cost or a commission says `paid by agent`
-or `paid by supervisor`. In a report, "agent" and "supervisor" are what they keep after that.
-
-`minimum` and `limit` come before the fee and every charge, in either order. Either one on a later
-line is refused, indented or not. A charge's own bounds are written `min` and `cap`, in its formula.
-
-A name that has a digit goes in quotes, as in `cost "3G data": 2`, so that a band or a cap can't be
-mistaken for part of it. A tax or a cost whose name mentions the agent or the supervisor has to say
-who pays, as in `cost agent training paid by company: 1`.
-
-No two taxes or costs may have the same name, though one tax and one cost may both have none. Names
-are the same if they differ only in case, spaces, punctuation, invisible characters or how an accent
-was typed, as `tax cash-back` and `cost Cashback` do. **Another spelling is another charge,** so
-`cost levy` and `cost levies` are both taken.
-
-A line's first `#` begins a comment, which may hold anything. But the line is refused if that `#` is
-directly followed by a digit, as in `#1,500` or `POS #2`, or comes after a double quote, straight or
-curly, that hasn't been closed. Write ₦ for naira, and leave `#` out of names. **`POS # 2` is still a
-comment** from the `#` on, and so is `POS #B`, so a `paid by` after either isn't read.
-
-The fee and every charge have either one formula, or bands on the lines below. A band includes both
-of its ends. **Bands that overlap or leave a gap stop the audit,** so write `0` where nothing is due.
-
-A formula is a flat sum, a percentage, or the two joined by `+`. Any of these may follow, each after
-a comma and a space: `round up to N`, `round down to N` or `round to nearest N`; `min N`; and
-`cap N`. It's rounded once, to the nearest kobo unless you say, with halves going up. The min and the
-cap apply after that. "₦100 for each ₦5,000 or part of it" is `2% of amount, round up to 100`.
-
-| A percentage | Is taken of | And can be used in |
-|-|-|-|
-| `of amount` | the withdrawal | anything |
-| `of fee` | all that the customer pays | taxes, costs, commissions |
-| `included in fee` | the untaxed price, so 7.5% alone is 7.5/107.5 of the fee | taxes |
-| `of fee after tax` | the fee less all taxes | costs, commissions |
-| `of net fee` | the fee less all taxes and the costs that the company pays | commissions |
-| `of agent commission` | the agent's commission, before anything that the agent pays | the supervisor's commission |
-
-All the taxes that are `included in fee` on an amount are due on the same untaxed price. Each takes
-its own rate, over 100 plus the total of their rates, of the fee: 7.5% and 5% take 7.5/112.5 and
-5/112.5. Only rates enter that total, so one tax's flat part, rounding, min or cap never changes
-another tax. Taxes `of fee` or `of amount` stay out of it.
 
 ## What's proved, and what's tested
 
 These rules are proved for every schedule on which the command finishes. They're about the schedule
 as it was read, and the figures before they're printed. Reading and printing are only tested, apart
-from the first rule, so use `explain` to see that each charge and its payer were read as you meant.
+from the first rule.
 
 - **The amounts.** Once the fee or a charge has been read, reading another line never changes the
   minimum or the limit.
@@ -215,7 +285,7 @@ from the first rule, so use `explain` to see that each charge and its payer were
 - **Totals, averages and their changes add up.** In each, the fee equals its tax, costs, commissions
   and margin. A change is the exact difference between two totals, or two averages.
 
-Only tested:
+These jobs are only tested:
 
 - Reading the command line and the schedule: that each line becomes the band, formula and payer that
   it says, that no line is dropped and no figure ignored, that a misplaced `minimum` or `limit` is
@@ -239,5 +309,6 @@ report and a comparison on two million amounts, and test/month.sh the totals and
 a million withdrawals. test/rates.sh holds one schedule with everyday rates to 40 and 80 seconds, and
 slow/rates.py, which is run by hand, times the random ones.
 
-Checked at run time: the program stops if its arithmetic would overflow, or if it's about to price
-an amount that's below the minimum or above the limit. Nothing is proved about time or memory.
+Two things are checked as the program runs. It stops if its arithmetic would overflow, or if it's
+about to price an amount that's below the minimum or above the limit. Nothing is proved about time
+or memory.

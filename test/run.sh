@@ -3,7 +3,11 @@
 set -eu
 . "$(dirname "$0")/helpers.sh"
 
-example="$(dirname "$0")/../examples/withdrawals.fees"
+examples="$(dirname "$0")/../examples"
+example="$examples/withdrawals.fees"
+
+expect_exit 1 "$PROGRAM" check "$examples/short.fees"
+diff "$examples/short.report" out
 
 expect_exit 1 "$PROGRAM" check "$example"
 diff "${example%.fees}.report" out
@@ -11,7 +15,6 @@ diff "${example%.fees}.report" out
 expect_exit 0 "$PROGRAM" explain "$example" 10,000
 expect_text out 'margin -₦5.47'
 
-examples=$(dirname "$example")
 expect_exit 1 "$PROGRAM" compare "$examples/today.fees" "$example" \
   --withdrawals "$examples/morning.txt" --average
 diff "$examples/comparison.report" out
