@@ -40,7 +40,7 @@ test "what a party keeps can jump while the fee stays the same" {
   expect jumps_in(lines) == [(60, 2)]
 }
 
-const two_bands = """
+pub const two_bands = """
   limit: 20,000
   fee
     up to 5,000: 100
@@ -78,13 +78,4 @@ test "a loss or a jump has no size where the schedule doesn't price it" {
   expect amounts.map(amount => loss_at(prices, :company, amount)) == [0, 2, 1, 0]
   expect amounts.map(amount => loss_at(prices, :agent, amount)) == [0, 0, 0, 0]
   expect amounts.map(amount => jump_at(prices, amount)) == [0, 0, 0.10, 0]
-}
-
-test "a split that costs more gains nothing, and the search stops where it's told to" {
-  prices = schedule_text.read(two_bands)
-  amounts = [1, 5000, 5001, 6000, 6001]
-  best = BestSplits(prices, :customer, 6000)
-  expect amounts.map(amount => best.best_gain_at(amount)) == [0, 0, 50, 50, 0]
-  expect BestSplits(prices, :customer, 0).beyond(0) == []
-  expect BestSplits(prices, :agent, 30_000).best_gain_at(20_001) == 0
 }
