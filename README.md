@@ -62,17 +62,19 @@ company keeps. The command exits with 1 here because it has warnings, and with 0
 
 ## What you can rely on
 
-These things are proved of every schedule, once it has been read:
+These things are proved of every schedule, as it was read, whenever the command finishes:
 
 - Each fee equals its tax, costs, commissions and margin, to the kobo.
-- Every amount has exactly one band of the fee and of each charge, or else there's no audit.
+- Every amount from the minimum to the limit has exactly one band of the fee and of each charge, or
+  else there's no audit.
 - The audit finds every loss, and every jump and split in two that's larger than you allow. Every
   amount in a range has that problem, and the example is the worst of them.
 - A comparison finds just the warnings that are new or worse, and its totals and averages add up.
 
 Reading the files and the command line is only tested, and so is printing the reports. So use
-`explain` to see that each charge and its payer were read as you meant. Speed is only measured, and
-splits into three or more aren't examined. The [full list](#whats-proved-and-whats-tested) is below.
+`explain` to see that each charge and its payer were read as you meant. Nothing is proved about
+speed, and splits into three or more aren't examined. The [full list](#whats-proved-and-whats-tested)
+is below.
 
 The rest of this page is for reference.
 
