@@ -1,5 +1,4 @@
 // What `explain` and `check` print, and the pieces that `compare` shares with them.
-import arrays
 import unicode
 import ./equation { Equation }
 import ./findings { Findings }
@@ -133,9 +132,10 @@ fn split_example(
   larger = max(part, amount - part)
   smaller = amount - larger
   words = wording(splitter)
-  [first, second, whole] = arrays.map([larger, smaller, amount], withdrawn => {
-    prices.price(withdrawn).stake_of(splitter.stakeholder) * words.sign
-  })
+  who = splitter.stakeholder
+  first = prices.price(larger).stake_of(who) * words.sign
+  second = prices.price(smaller).stake_of(who) * words.sign
+  whole = prices.price(amount).stake_of(who) * words.sign
 
   "{show_amount(amount)} as {show_amount(larger)} + {show_amount(smaller)} "
     + "{words.gain} {show(gain)}\n"
