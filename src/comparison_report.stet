@@ -11,7 +11,20 @@ import ./report { section, show_breakdown, show_equation }
 import ./schedule { Schedule, Stakeholder }
 import ./totals { Totals }
 
-pub fn coverage(prices: Comparison) -> Text {
+// Everything but the totals and their averages.
+pub fn of_schedules(
+  prices: Comparison,
+  found: Findings,
+  tolerances: Tolerances,
+  shows_all: Bool,
+) -> Text {
+  var text = coverage(prices)
+  add_worse_off(edit text, prices, shows_all)
+  add_new_or_worse(edit text, prices.proposed, found, tolerances, shows_all)
+  text
+}
+
+fn coverage(prices: Comparison) -> Text {
   var text = "Compared every whole-naira amount from {show_range(prices.first, prices.last)}.\n"
   for stretch in prices.unshared() {
     which = if stretch.is_proposed { "new" } else { "old" }
@@ -21,8 +34,7 @@ pub fn coverage(prices: Comparison) -> Text {
   text
 }
 
-pub fn worse_off(prices: Comparison, shows_all: Bool) -> Text {
-  var text = ""
+fn add_worse_off(edit text: Text, prices: Comparison, shows_all: Bool) {
   for who in Stakeholder.all {
     text += section("Worse for the {who.name}", prices.worse_for(who), shows_all, range => {
       "at {show_amount(range.worst)} by {show(range.peak)}\n"
@@ -30,18 +42,16 @@ pub fn worse_off(prices: Comparison, shows_all: Bool) -> Text {
         + "    new: {show_breakdown(prices.proposed.price(range.worst))}"
     })
   }
-
-  text
 }
 
 // `found` is from `Comparison.new_or_worse`, which measures how much each problem has grown.
-pub fn new_or_worse(
+fn add_new_or_worse(
+  edit text: Text,
   proposed: Schedule,
   found: Findings,
   tolerances: Tolerances,
   shows_all: Bool,
-) -> Text {
-  var text = ""
+) {
   for listed in report.warnings(found, tolerances) {
     text += section("{listed.title} (new or worse)", listed.ranges, shows_all, range => {
       now = size_now(proposed, found, listed.problem, range.worst)
@@ -50,8 +60,6 @@ pub fn new_or_worse(
         + "\n    was {show(was)}, now {show(now)}"
     })
   }
-
-  text
 }
 
 fn size_now(proposed: Schedule, found: Findings, problem: Problem, amount: Int) -> Money {

@@ -115,9 +115,7 @@ fn compare(prices: Comparison, options: WarningOptions, to_add_up: Withdrawals?)
 
   tolerances = options.tolerances()
   found = prices.new_or_worse(tolerances)
-  var output = comparison_report.coverage(prices)
-    + comparison_report.worse_off(prices, options.all)
-    + comparison_report.new_or_worse(prices.proposed, found, tolerances, options.all)
+  var output = comparison_report.of_schedules(prices, found, tolerances, options.all)
   if to_add_up is some(listed) {
     added_up = totals.add_up(prices, listed.amounts)
     output += comparison_report.withdrawal_totals(added_up)
